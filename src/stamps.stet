@@ -1,0 +1,110 @@
+// Reads and writes the time at the start of a line, such as 2027-01-08T17:04:05.250+01:00.
+//
+// A time is kept as the wall clock showed it, since that's what a daily habit follows. Its zone is
+// only part of how it was written.
+import time
+
+pub const millis_per_day = 86_400_000
+const first_day = -719_528                             // The day number of 0000-01-01.
+pub const max_millis = 3_652_425 * millis_per_day - 1  // The end of the year 9999.
+const date_and_time_size = 19
+
+// Counted from the start of the year 0, so that no time is negative.
+pub type Millis = Int where 0 <= it <= max_millis
+pub type Nanos = Int where 0 <= it < 1_000_000
+pub type Places = Int where 0 <= it <= 9
+type ZoneSize = Int where 0 <= it <= 6
+
+// How a time was written.
+pub data Style {
+  separator: u8,   // between the date and the time of day
+  places: Places,  // digits after the seconds
+  zone: [u8; 6],
+  zone_size: ZoneSize,
+}
+
+pub data Stamp { millis: Millis, nanos: Nanos, style: Style }
+
+const nanos_by_places = [
+  1_000_000_000, 100_000_000, 10_000_000, 1_000_000, 100_000, 10_000, 1000, 100, 10, 1,
+]
+
+// Returns how many nanoseconds the last digit is worth.
+pub fn Style.precision(self) -> Int { nanos_by_places[@places] }
+
+// Returns the time that the line starts with and the rest of the line, or none if there's no time.
+pub fn parse(line: [u8]) -> (Stamp, [u8])? {
+  if line.size < date_and_time_size { return none }
+  separator = line[10]
+  if separator is not ('T' | ' ') { return none }
+  date = try time.Date.parse(line[..10])
+  clock = try time.TimeOfDay.parse(line[11..date_and_time_size])
+
+  (places, fraction, after_fraction) = parse_fraction(line[date_and_time_size..])
+  zone_size = measure_zone(after_fraction)
+  var zone = [u8(0); 6]
+  zone[..zone_size].copy_from(after_fraction[..zone_size])
+
+  midnight = (date.day_number() - first_day) * millis_per_day
+  stamp = Stamp {
+    millis: midnight + clock.ms_since_midnight() + fraction / 1_000_000,
+    nanos: fraction % 1_000_000,
+    style: Style { separator, places, zone, zone_size },
+  }
+
+  (stamp, after_fraction[zone_size..])
+}
+
+// Returns the number of decimal places, their value in nanoseconds, and the text after them.
+fn parse_fraction(text: [u8]) -> (Places, Int, [u8]) {
+  digits = text.strip_prefix(".") else return (0, 0, text)
+  var places = 0, value = 0
+  while places < 9 and places < digits.size and digits[places].is_digit() {
+    value = value * 10 + Int(digits[places] - '0')
+    places += 1
+  }
+
+  if places == 0 { return (0, 0, text) }
+  (places, value * nanos_by_places[places], digits[places..])
+}
+
+// Returns the size of the Z or +01:00 that the text starts with, or 0 if it has neither.
+fn measure_zone(text: [u8]) -> ZoneSize {
+  match text {
+    ['Z', ..] => 1
+    ['+' | '-', '0'..='9', '0'..='9', ':', '0'..='9', '0'..='9', ..] => 6
+    else => 0
+  }
+}
+
+pub fn Stamp.write(self, edit out: List<u8>) {
+  date = time.Date.from_day_number(@millis / millis_per_day + first_day)
+  second = @millis % millis_per_day / 1000
+  var text = [u8(0); date_and_time_size]
+  text.copy_from("0000-00-00T00:00:00")
+  store_digits(edit text[..4], date.year)
+  store_digits(edit text[5..7], date.month)
+  store_digits(edit text[8..10], date.day)
+  text[10] = @style.separator
+  store_digits(edit text[11..13], second / 3600)
+  store_digits(edit text[14..16], second / 60 % 60)
+  store_digits(edit text[17..], second % 60)
+  out.extend(text)
+
+  if @style.places > 0 {
+    var digits = [u8(0); 9]
+    store_digits(edit digits, @millis % 1000 * 1_000_000 + @nanos)
+    out.push('.')
+    out.extend(digits[..@style.places])
+  }
+
+  out.extend(@style.zone[..@style.zone_size])
+}
+
+inline fn store_digits(edit digits: [u8], number: Size) {
+  var left = number
+  for edit digit in reverse digits {
+    digit = u8(left % 10) + '0'
+    left /= 10
+  }
+}
