@@ -35,31 +35,36 @@ pub data Wording {
 
 pub data Log { wording: Wording, events: List<Event> }
 
-data Line { millis: stamps.Millis, nanos: stamps.Nanos, style: u32, kind: Kind }
+data Line { millis: stamps.Millis?, nanos: stamps.Nanos, style: u32, kind: Kind }
 
 // Accepts any bytes. A line with no time, such as a heading, counts as an event at the time of the
 // line before it.
 pub fn parse(text: [u8]) -> Log {
   var kinds = Map<List<u8>, Kind>(), styles = Map<Style?, u32>(), lines = List<Line>()
-  var millis: stamps.Millis = 0
   for line in text.split_inclusive('\n') {
-    var rest = line, style: Style? = none, nanos: stamps.Nanos = 0
-    if stamps.parse(line) is some((stamp, after)) {
-      (millis, nanos, style, rest) = (stamp.millis, stamp.nanos, stamp.style, after)
-    }
-
-    style_number = styles.get_or_insert(style, u32(styles.size))
-    kind = kinds.get_or_insert(rest, Kind(kinds.size))
-    lines.push(Line { millis, nanos, style: style_number, kind })
+    var stamp: Stamp? = none, rest = line
+    if stamps.parse(line) is some((found, after)) { (stamp, rest) = (found, after) }
+    lines.push(Line {
+      millis: stamp?.millis,
+      nanos: stamp?.nanos else 0,
+      style: styles.get_or_insert(stamp?.style, u32(styles.size)),
+      kind: kinds.get_or_insert(rest, Kind(kinds.size)),
+    })
   }
 
   tick = choose_tick(lines)
   sorted_kinds = renumber_by_frequency(edit lines, kinds.keys())
-  events = lines.map(line => Event { time: line.millis / tick.millis, kind: line.kind })
-  spellings = lines.map(line => Spelling {
-    style: line.style,
-    nanos_past_tick: line.millis % tick.millis * 1_000_000 + line.nanos,
-  })
+  var events = List<Event>(), spellings = List<Spelling>(), time: Ticks = 0
+  for line in lines {
+    var nanos_past_tick = 0
+    if line.millis is some(millis) {
+      time = millis / tick.millis
+      nanos_past_tick = millis % tick.millis * 1_000_000 + line.nanos
+    }
+
+    events.push(Event { time, kind: line.kind })
+    spellings.push(Spelling { style: line.style, nanos_past_tick })
+  }
 
   Log { wording: Wording { tick, kinds: sorted_kinds, styles: styles.keys(), spellings }, events }
 }
@@ -67,8 +72,9 @@ pub fn parse(text: [u8]) -> Log {
 // Returns the longest tick that most times are a multiple of, so that a few finer times don't make
 // all the others cost more.
 fn choose_tick(lines: [Line]) -> Tick {
+  times = lines.filter_map(line => line.millis)
   for tick in Tick.all {
-    if lines.count(line => line.millis % tick.millis == 0) * 10 >= lines.size * 9 { return tick }
+    if times.count(millis => millis % tick.millis == 0) * 10 >= times.size * 9 { return tick }
   }
 
   :millisecond

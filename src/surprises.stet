@@ -1,0 +1,112 @@
+// Codes an event that nothing expected: its device, its value, and the gap since the last event.
+import ./logs { Event, Kind }
+import ./odds { Numbers, Odds }
+import ./range_coder { Coder, Damaged }
+
+// The commonest kinds and devices have odds of their own, and the rest share the last ones.
+const rows = 256
+const pair_row_bits = 10
+
+// A gap is coded as its width in bits, then its next bits, which have odds too, and then the rest.
+const width_depth = 6
+const max_gap_width = 49
+const leading_bits = 2
+
+type Device { kinds: List<Kind>, current: Kind }
+
+type KindState {
+  device: u32,
+  value: u32,       // its place among the device's kinds
+  successor: Kind,  // what the device did after it, last time
+}
+
+pub type Surprises {
+  pub readonly last: Event = Event { time: 0, kind: 0 },
+  devices: List<Device>,
+  kinds: List<KindState>,
+  device_by_last_kind: List<[Odds; rows]> = List.filled(rows, [Odds(); rows]),
+  device: [Odds; rows] = [Odds(); rows],
+  rare_device: Numbers = Numbers(),
+  is_successor: [Odds; rows] = [Odds(); rows],
+  value_by_device: List<Numbers> = List.filled(rows, Numbers()),
+  goes_back: Odds = Odds(),
+  gap_back: Numbers = Numbers(),
+  width_by_pair: List<[Odds; 64]> = List.filled(1 << pair_row_bits, [Odds(); 64]),
+  width_by_last_kind: List<[Odds; 64]> = List.filled(rows, [Odds(); 64]),
+  leading_by_last_kind: List<[[Odds; 4]; 64]> = List.filled(rows, [[Odds(); 4]; 64]),
+  leading: [[Odds; 4]; 64] = [[Odds(); 4]; 64],
+}
+
+// Takes the device of each kind, as `logs.devices_of` numbers them.
+pub fn Surprises.new(device_by_kind: [u32]) -> Surprises {
+  var devices = List<Device>(), kinds = List<KindState>()
+  for index, device in device_by_kind {
+    kind = Kind(index)
+    if device == devices.size { devices.push(Device { kinds: [], current: kind }) }
+    kinds.push(KindState { device, value: u32(devices[device].kinds.size), successor: kind })
+    devices[device].kinds.push(kind)
+  }
+
+  Surprises { devices, kinds }
+}
+
+// Has to be called with every event, whether or not it was a surprise.
+pub fn Surprises.observe(edit self, event: Event) {
+  edit device = @devices[@kinds[event.kind].device]
+  @kinds[device.current].successor = event.kind
+  device.current = event.kind
+  @last = event
+}
+
+// Returns the event's kind and time. A decoder's time may be out of range.
+pub fn Surprises.code<C: Coder>(edit self, edit coder: C, event: Event) -> (Kind, Int) {
+  known = @kinds[event.kind]
+  device = @code_device(edit coder, known.device)
+  kind = @code_value(edit coder, device, event.kind)
+  (kind, @last.time + @code_gap(edit coder, kind, event.time - @last.time))
+}
+
+fn row_of(number: Int) -> Int { min(number, rows - 1) }
+
+fn Surprises.code_device<C: Coder>(edit self, edit coder: C, device: Size) -> Size {
+  depth = u64(row_of(@devices.size - 1)).bit_width()
+  edit narrow = @device_by_last_kind[row_of(@last.kind)]
+  var coded = odds.code_symbol(edit coder, edit narrow, edit @device, depth, row_of(device))
+  if coded == rows - 1 { coded = @rare_device.code(edit coder, device) }
+  if coded >= @devices.size { fail Damaged {} }
+  coded
+}
+
+fn Surprises.code_value<C: Coder>(edit self, edit coder: C, device: Size, kind: Kind) -> Kind {
+  current = @devices[device].current
+  value_count = @devices[device].kinds.size
+  if value_count == 1 { return current }
+
+  successor = @kinds[current].successor
+  if @is_successor[row_of(current)].code(edit coder, kind == successor) { return successor }
+  value = @value_by_device[row_of(device)].code_below(edit coder, value_count, @kinds[kind].value)
+  @devices[device].kinds[value]
+}
+
+fn Surprises.code_gap<C: Coder>(edit self, edit coder: C, kind: Kind, gap: Int) -> Int {
+  if @goes_back.code(edit coder, gap < 0) { return -@gap_back.code(edit coder, gap.abs()) }
+
+  last_row = row_of(@last.kind)
+  pair_row = (u32(last_row * rows + row_of(kind)) *% 0x9e37_79b1) >> (32 - pair_row_bits)
+  width = odds.code_symbol(
+    edit coder,
+    edit @width_by_pair[pair_row],
+    edit @width_by_last_kind[last_row],
+    width_depth,
+    u64(gap).bit_width(),
+  )
+
+  if width <= 1 { return width }
+  if width > max_gap_width { fail Damaged {} }
+  depth = min(width - 1, leading_bits)
+  trailing_bits = width - 1 - depth
+  edit narrow = @leading_by_last_kind[last_row][width]
+  leading =
+    odds.code_symbol(edit coder, edit narrow, edit @leading[width], depth, gap >> trailing_bits)
+  (((1 << depth) + leading) << trailing_bits) + coder.bits(trailing_bits, gap)
+}
