@@ -1,0 +1,54 @@
+// Packs a run of whole lines, which can then be unpacked without any other block.
+//
+// A block is the size of its wording as a LEB128 number, the wording, and the timeline.
+import leb128
+import ./logs { Log }
+import ./range_coder { Damaged }
+import ./timelines { Household }
+import ./wordings
+
+// A block ends with the line that brings its text to this size, which is some 100,000 events.
+// That's long enough to learn a household's ways, and short enough to follow them as they change.
+pub const full_size = 4 << 20
+
+pub fn pack(text: [u8]) -> List<u8> {
+  claim gives_back(result, text)
+
+  log = logs.parse(text)
+  wording = wordings.encode(log.wording)
+  var block = List<u8>()
+  leb128.put(edit block, u64(wording.size))
+  block.extend(wording)
+  block.extend(timelines.encode(Household.of(log.wording), log.events))
+
+  // The log may be deleted once it's packed, so a slip has to be found now.
+  if not gives_back(block, text) { panic("a block didn't unpack to the text that was packed") }
+  block
+}
+
+fn gives_back(block: [u8], text: [u8]) -> Bool {
+  unpacked = unpack(block) catch _ { return false }
+  unpacked == text
+}
+
+pub fn unpack(block: [u8]) -> List<u8> fails Damaged {
+  log = decode(block)
+  var text = List<u8>()
+  for index in 0..log.events.size {
+    if text.size >= full_size { fail Damaged {} }
+    log.write_line(index, edit text)
+  }
+
+  text
+}
+
+fn decode(block: [u8]) -> Log {
+  var at = 0
+  wording_size = leb128.read(block, edit at) else fail Damaged {}
+  if wording_size > u64(block.size - at) { fail Damaged {} }
+  timeline_start = at + Int(wording_size)
+
+  wording = wordings.decode(block[at..timeline_start], full_size)
+  events = timelines.decode(Household.of(wording), block[timeline_start..], wording.spellings.size)
+  Log { wording, events }
+}
