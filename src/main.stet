@@ -6,13 +6,18 @@ import parallel
 import system
 import ./archives { Frame }
 import ./blocks
+import ./samples
 
 // Compresses a household's log, which has lines such as: 2027-01-08T17:04:05 hall_light off
 type Command =
   | pack(log: cli.FileOrDash, archive: cli.File)  // compress a log into a new archive
   | unpack(archive: cli.File, UnpackOptions)      // give the log back, byte for byte
+  | sample(days: Days)                            // print the log of a made-up household
 
 Command is cli.Cli
+
+// The sample's dates have to end before the year 10000.
+type Days = Int where 0 <= it <= 2_900_000
 
 data UnpackOptions {
   out: cli.File?,  // write the log to this file, and not to standard output
@@ -90,6 +95,9 @@ fn run(command: Command) {
   match command {
     :pack(log, archive) => pack(log.path(), archive.path())
     :unpack(archive, options) => unpack(archive.path(), options.out?.path())
+    :sample(days) => io.with_stdout(add => {
+      for day in 0..days { add(samples.day_of_log(day)) }
+    })
   }
 }
 

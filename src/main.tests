@@ -94,3 +94,12 @@ test "two commands at once act as if one ran after the other" (
 test "whatever fails, a file is whole or isn't there" with scenarios {
   with_tool(() => check_all_or_nothing(each("pack log new.cel", "unpack log.cel -o other")))
 }
+
+test "the sample household's log comes back" with scenarios {
+  with_tool(() => {
+    log = run_command("sample 3").stdout
+    expect log.starts_with("2024-01-01T06:00:00 heating on\n") and log.contains("2024-01-03T")
+    expect run_command("pack - new.cel", input: log).exit_code == 0
+    expect run_command("unpack new.cel") == CommandResult { stdout: log }
+  })
+}
