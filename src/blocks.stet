@@ -19,7 +19,7 @@ pub fn pack(text: [u8]) -> List<u8> {
   var block = List<u8>()
   leb128.put(edit block, u64(wording.size))
   block.extend(wording)
-  block.extend(timelines.encode(Household.of(log.wording), log.events))
+  block.extend(timelines.encode(Household.of(log.wording), [], log.events))
 
   // The log may be deleted once it's packed, so a slip has to be found now.
   if not gives_back(block, text) { panic("a block didn't unpack to the text that was packed") }
@@ -49,6 +49,7 @@ fn decode(block: [u8]) -> Log {
   timeline_start = at + Int(wording_size)
 
   wording = wordings.decode(block[at..timeline_start], full_size)
-  events = timelines.decode(Household.of(wording), block[timeline_start..], wording.spellings.size)
-  Log { wording, events }
+  timeline =
+    timelines.decode(Household.of(wording), block[timeline_start..], wording.spellings.size)
+  Log { wording, events: timeline.events }
 }

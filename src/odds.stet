@@ -13,6 +13,9 @@ const rates: List<u16> = List.filled_by(memory + 1, seen => u16(2 * 65_536 / (2 
 
 pub fn Odds.new() -> Odds { Odds {} }
 
+// Whether 15 in 16 of the answers have been true.
+pub inline fn Odds.is_sure(self) -> Bool { @chance >= 61_440 }
+
 pub inline fn Odds.learn(edit self, answer: Bool) {
   target = if answer { 65_535 } else { 1 }
   @chance = Chance(Int(@chance) + (target - @chance) * rates[@seen] / 65_536)

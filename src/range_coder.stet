@@ -62,6 +62,9 @@ fn Encoder.carry(edit self) {
   }
 }
 
+// Counts fractions of a bit too.
+pub fn Encoder.bits_written(self) -> F64 { F64(32 * @words.size + 64) - F64(@range).log2() }
+
 pub fn Encoder.finish(self) -> List<u8> {
   var bytes = List<u8>()
   for word in @words { bytes.put_be32(word) }

@@ -31,6 +31,7 @@ pub type Surprises {
   value_by_device: List<Numbers> = List.filled(rows, Numbers()),
   goes_back: Odds = Odds(),
   gap_back: Numbers = Numbers(),
+  passes_deadline: Odds = Odds(),
   width_by_pair: List<[Odds; 64]> = List.filled(1 << pair_row_bits, [Odds(); 64]),
   width_by_last_kind: List<[Odds; 64]> = List.filled(rows, [Odds(); 64]),
   leading_by_last_kind: List<[[Odds; 4]; 64]> = List.filled(rows, [[Odds(); 4]; 64]),
@@ -58,12 +59,24 @@ pub fn Surprises.observe(edit self, event: Event) {
   @last = event
 }
 
-// Returns the event's kind and time. A decoder's time may be out of range.
-pub fn Surprises.code<C: Coder>(edit self, edit coder: C, event: Event) -> (Kind, Int) {
+// Whether an event of this kind would set its device to the value that it already has, when that
+// device doesn't tend to repeat it.
+pub inline fn Surprises.is_redundant(self, kind: Kind) -> Bool {
+  (@devices[@kinds[kind].device].current == kind) & (@kinds[kind].successor != kind)
+}
+
+// Returns the event's kind and time, which is likely to be no later than the deadline. A decoder's
+// time may be out of range.
+pub fn Surprises.code<C: Coder>(
+  edit self,
+  edit coder: C,
+  event: Event,
+  deadline: Int,
+) -> (Kind, Int) {
   known = @kinds[event.kind]
   device = @code_device(edit coder, known.device)
   kind = @code_value(edit coder, device, event.kind)
-  (kind, @last.time + @code_gap(edit coder, kind, event.time - @last.time))
+  (kind, @last.time + @code_gap(edit coder, kind, event.time - @last.time, deadline - @last.time))
 }
 
 fn row_of(number: Int) -> Int { min(number, rows - 1) }
@@ -88,18 +101,32 @@ fn Surprises.code_value<C: Coder>(edit self, edit coder: C, device: Size, kind: 
   @devices[device].kinds[value]
 }
 
-fn Surprises.code_gap<C: Coder>(edit self, edit coder: C, kind: Kind, gap: Int) -> Int {
+fn Surprises.code_gap<C: Coder>(
+  edit self,
+  edit coder: C,
+  kind: Kind,
+  gap: Int,
+  likely_limit: Int,
+) -> Int {
   if @goes_back.code(edit coder, gap < 0) { return -@gap_back.code(edit coder, gap.abs()) }
 
   last_row = row_of(@last.kind)
   pair_row = (u32(last_row * rows + row_of(kind)) *% 0x9e37_79b1) >> (32 - pair_row_bits)
-  width = odds.code_symbol(
-    edit coder,
-    edit @width_by_pair[pair_row],
-    edit @width_by_last_kind[last_row],
-    width_depth,
-    u64(gap).bit_width(),
-  )
+  true_width = u64(gap).bit_width()
+  likely_width = u64(likely_limit).bit_width()
+  var width = 0, node = 1
+  for bit in reverse 0..width_depth {
+    middle = width + (1 << bit)
+    is_wider = if middle > likely_width {
+      @passes_deadline.code(edit coder, true_width >= middle)
+    } else {
+      edit broad = @width_by_last_kind[last_row][node]
+      @width_by_pair[pair_row][node].code_backed(edit broad, edit coder, true_width >= middle)
+    }
+
+    width += Int(is_wider) << bit
+    node = 2 * node + Int(is_wider)
+  }
 
   if width <= 1 { return width }
   if width > max_gap_width { fail Damaged {} }

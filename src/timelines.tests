@@ -1,7 +1,10 @@
+import random
 import ./generated
 
-fn round_trip(household: Household, events: [Event]) -> List<Event> {
-  decode(household, encode(household, events), events.size)
+fn round_trip(household: Household, events: [Event], known: [Rule] = []) -> List<Event> {
+  timeline = decode(household, encode(household, known, events), events.size)
+  expect timeline.rules == known
+  timeline.events
 }
 
 test "events read back the same" (lines: List<generated.Line>) {
@@ -24,4 +27,90 @@ test "there can be more devices and values than have odds of their own" {
 
   events = List.filled_by(2000, index => Event { time: index, kind: u32(index * 7 % 1000) })
   expect round_trip(household, events) == events
+}
+
+const motion: u32 = 0
+const light_off: u32 = 1
+const bell: u32 = 2
+const hall = Household { tick: :second, device_by_kind: [0, 1, 2] }
+const hall_timer = Rule { cause: motion, effect: light_off, earliest: 120, spread: 0 }
+
+fn events_of(pairs: [(Int, u32)]) -> List<Event> {
+  pairs.map(((time, kind)) => Event { time, kind })
+}
+
+fn rules_that_expected(known: [Rule], events: [Event]) -> List<Size?> {
+  costs(hall, known, events).map(cost => cost.rule)
+}
+
+test "the light is expected two minutes after the last motion, whatever comes between" {
+  events = events_of([(0, motion), (50, motion), (60, bell), (170, bell), (170, light_off)])
+  expect rules_that_expected([hall_timer], events) == [none, none, none, none, 0]
+}
+
+test "an effect that's early, late or repeated is a surprise" {
+  events = events_of([(0, motion), (each(119, 121), light_off), (120, light_off)])
+  expect rules_that_expected([hall_timer], events) == [none, none, none]
+  expect round_trip(hall, events, [hall_timer]) == events
+}
+
+test "an expectation that never comes true produces no event, however sure it had become" {
+  var events = List<Event>()
+  for hour in 0..500 {
+    events.push(Event { time: hour * 3600, kind: motion })
+    if hour != 400 and hour != 499 {
+      events.push(Event { time: hour * 3600 + 120, kind: light_off })
+    }
+  }
+
+  expect round_trip(hall, events, [hall_timer]) == events
+}
+
+test "an expected event costs under 2 bits, with a bell ringing at random before it" {
+  var events = List<Event>(), rng = random.new(1)
+  for hour in 0..1000 {
+    start = hour * 3600 + rng.below(3000)
+    events.push(Event { time: start, kind: motion })
+    if rng.chance(0.5) {
+      events.push(Event { time: start + rng.below(120), kind: bell })
+    }
+
+    events.push(Event { time: start + 120, kind: light_off })
+  }
+
+  expected = costs(hall, [hall_timer], events).filter(cost => cost.rule == 0)
+  expect expected.size == 1000
+  expect expected.sum(cost => cost.bits) < 2000.0
+}
+
+test "when more is expected than the queue holds, the rest are surprises" {
+  household = Household { tick: :second, device_by_kind: List.filled_by(101, kind => u32(kind)) }
+  known =
+    List.filled_by(100, n => Rule { cause: 0, effect: u32(n + 1), earliest: n + 1, spread: 0 })
+  events = List.filled_by(101, n => Event { time: n, kind: u32(n) })
+  expect costs(household, known, events).count(cost => cost.rule is not none) == 32
+  expect round_trip(household, events, known) == events
+}
+
+type SmallKind = u32 where it < 3
+data SmallRule { cause: SmallKind, effect: SmallKind, earliest: u8, spread: u8 }
+
+test "events read back the same under any rules, right or wrong" (
+  small_rules: List<SmallRule>,
+  steps: List<(i8, SmallKind)>,
+) {
+  known = small_rules.first_items(rules.max_rules).map(rule => Rule {
+    cause: rule.cause,
+    effect: rule.effect,
+    earliest: rule.earliest,
+    spread: rule.spread,
+  })
+
+  var events = List<Event>(), time = 1_000_000
+  for (gap, kind) in steps {
+    time += gap
+    events.push(Event { time, kind })
+  }
+
+  expect round_trip(hall, events, known) == events
 }
