@@ -1,0 +1,157 @@
+// Proposes rules, from estimates of what they'd save. Whether one is kept is decided in pruning.
+//
+// For each effect, it lists the delay since the last event of every other kind, however many events
+// came between. It proposes the window of delays that saves most, sets aside the events that this
+// explains, and looks again.
+import ./logs { Event, Kind, Ticks }
+import ./rules { Rule }
+import ./timelines { Household }
+
+// The work grows with the square of the number of kinds, so only the commonest are paired.
+const max_kinds = 256
+
+// A rule takes about this much to store and to learn the odds of.
+const bits_per_rule = 100.0
+const min_hits = 4
+const max_widenings = 4
+
+// An event of some kind, with its place among all events, and what it costs as a surprise.
+data Occurrence { index: Size, time: Ticks, bits: F64 }
+
+// The delay before one occurrence of an effect.
+data Delay { ticks: Ticks, occurrence: Size, bits: F64 }
+
+// The delays from `first` up to `end`, in a sorted list.
+data Window { first: Size, end: Size, saving: F64 }
+
+// `trials` is the number of times that a rule with this cause would expect something.
+data Lead { cause: Kind, trials: Size, delays: List<Delay>, window: Window }
+
+// Returns the most promising rule first.
+pub fn propose(household: Household, events: [Event]) -> List<Rule> {
+  var by_kind = List.filled(min(household.device_by_kind.size, max_kinds), List<Occurrence>())
+  for index, cost in timelines.costs(household, [], events) {
+    event = events[index]
+    if event.kind < by_kind.size {
+      by_kind[event.kind].push(Occurrence { index, time: event.time, bits: cost.bits })
+    }
+  }
+
+  var proposals = List<(Rule, F64)>()
+  for effect, effects in by_kind {
+    if effects.size < min_hits { continue }
+    var leads = List<Lead>()
+    for cause, causes in by_kind {
+      delays = delays_between(causes, effects, 2 * household.tick.per_day())
+      window = best_window(delays, causes.size) else continue
+      leads.push(Lead { cause: Kind(cause), trials: causes.size, delays, window })
+    }
+
+    proposals.append(follow_leads(leads, Kind(effect), effects.size))
+  }
+
+  proposals.sort_by(proposal => -proposal.1)
+  proposals.first_items(rules.max_rules).map(proposal => proposal.0)
+}
+
+// Returns, in order of size, each effect's delay since the last cause. A cause from before the
+// previous effect doesn't count, since that effect ended its expectation.
+fn delays_between(causes: [Occurrence], effects: [Occurrence], limit: Int) -> List<Delay> {
+  var delays = List<Delay>(), next_cause = 0
+  for occurrence, effect in effects {
+    first_cause = next_cause
+    while next_cause < causes.size and causes[next_cause].index < effect.index { next_cause += 1 }
+    if next_cause == first_cause { continue }
+    ticks = effect.time - causes[next_cause - 1].time
+    if 0 <= ticks < limit { delays.push(Delay { ticks, occurrence, bits: effect.bits }) }
+  }
+
+  delays.sort_by_int(delay => delay.ticks)
+  delays
+}
+
+// Returns rules for one effect, with their savings. No two of them count the same event.
+fn follow_leads(take leads: List<Lead>, effect: Kind, occurrences: Size) -> List<(Rule, F64)> {
+  var proposals = List<(Rule, F64)>(), is_explained = List.filled(occurrences, false)
+  var open_leads = leads
+  while open_leads.max_by(lead => lead.window.saving) is some(best) {
+    hits = best.delays[best.window.first..best.window.end]
+    earliest = hits[0].ticks
+    spread = hits[hits.size - 1].ticks - earliest
+    proposals.push((Rule { cause: best.cause, effect, earliest, spread }, best.window.saving))
+    for hit in hits { is_explained[hit.occurrence] = true }
+
+    open_leads = open_leads.filter_map(lead => {
+      delays = lead.delays.filter(delay => not is_explained[delay.occurrence])
+      window = try best_window(delays, lead.trials)
+      Lead { cause: lead.cause, trials: lead.trials, delays, window }
+    })
+  }
+
+  proposals
+}
+
+// Returns the window that saves most, or none if no window would pay for its rule.
+fn best_window(delays: [Delay], trials: Size) -> Window? {
+  if delays.size < min_hits { return none }
+  var bits_before: List<F64> = [0.0]
+  for delay in delays {
+    bits_before.push(bits_before[bits_before.size - 1] + delay.bits)
+  }
+
+  var best = Window { first: 0, end: 0, saving: 0.0 }
+  for width_bits in 0..=u64(delays[delays.size - 1].ticks - delays[0].ticks).bit_width() {
+    (first, end) = fullest_window(delays, 1 << width_bits)
+    bits = bits_before[end] - bits_before[first]
+    width = delays[end - 1].ticks - delays[first].ticks + 1
+    saving = bits - bits_as_expected(end - first, width, trials)
+    if saving > best.saving { best = Window { first, end, saving } }
+  }
+
+  if best.end - best.first < min_hits or best.saving < bits_per_rule { return none }
+  widen(delays, bits_before, best, trials)
+}
+
+// Returns the longest run of delays that fits in the width.
+fn fullest_window(delays: [Delay], width: Int) -> (Size, Size) {
+  var count = 0, best_end = 0
+  for index, delay in delays {
+    // The run never shrinks, so each step either lengthens it or slides it along.
+    if delay.ticks - delays[index - count].ticks < width {
+      count += 1
+      best_end = index + 1
+    }
+  }
+
+  (best_end - count, best_end)
+}
+
+// Estimates what `hits` expected events cost, if they're spread evenly over a window.
+fn bits_as_expected(hits: Size, width: Int, trials: Size) -> F64 {
+  F64(hits) * (F64(width).log2() + 0.5 * (F64(trials) / F64(hits)).log2())
+}
+
+// The coder learns where in a window events tend to fall, so a thin tail on either side can be
+// taken in without making the rest cost more.
+fn widen(delays: [Delay], bits_before: [F64], window: Window, trials: Size) -> Window {
+  var wide = window
+  for _ in 0..max_widenings {
+    (low, high) = (delays[wide.first].ticks, delays[wide.end - 1].ticks)
+    width = high - low + 1
+    first = delays.partition_point(delay => delay.ticks < low - width)
+    end = delays.partition_point(delay => delay.ticks <= high + width)
+    for (from, to) in [(first, wide.first), (wide.end, end)] {
+      if from == to { continue }
+      saving = bits_before[to] - bits_before[from] - bits_as_expected(to - from, width, trials)
+      if saving > 0.0 {
+        wide = Window {
+          first: min(from, wide.first),
+          end: max(to, wide.end),
+          saving: wide.saving + saving,
+        }
+      }
+    }
+  }
+
+  wide
+}

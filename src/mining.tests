@@ -1,0 +1,56 @@
+import random
+
+const motion: u32 = 0
+const light_off: u32 = 1
+
+fn household_of(kinds: Size) -> Household {
+  Household { tick: :second, device_by_kind: List.filled_by(kinds, kind => u32(kind)) }
+}
+
+// Bursts of motion, each followed by the light going off, among `noise` other events an hour.
+fn hall_log(noise: Size, jitter: Size = 0) -> List<Event> {
+  var events = List<Event>(), rng = random.new(7)
+  for hour in 0..200 {
+    var time = hour * 3600 + rng.below(2000)
+    for _ in 0..=rng.below(4) {
+      time += rng.between(1, 100)
+      events.push(Event { time, kind: motion })
+    }
+
+    events.push(Event { time: time + 120 + rng.between(-jitter, jitter), kind: light_off })
+    for _ in 0..noise {
+      events.push(Event { time: time + rng.below(120), kind: u32(2 + rng.below(50)) })
+    }
+  }
+
+  events.sorted_by(event => event.time)
+}
+
+test "the light's timer is found, however many unrelated events come between" {
+  proposed = propose(household_of(52), hall_log(noise: each(1, 5, 60)))
+  expect proposed.has(Rule { cause: motion, effect: light_off, earliest: 120, spread: 0 })
+}
+
+test "a timer that varies gets a window that covers it" {
+  proposed = propose(household_of(52), hall_log(noise: 3, jitter: 2))
+  expect proposed.has(Rule { cause: motion, effect: light_off, earliest: 118, spread: 4 })
+}
+
+test "a light with two sensors gets a pairing for each" {
+  var events = hall_log(noise: 3), rng = random.new(8)
+  for edit event in events {
+    if event.kind == motion and rng.chance(0.5) { event.kind = 52 }
+  }
+
+  proposed = propose(household_of(53), events)
+  expect proposed.has(Rule { cause: each(motion, 52), effect: light_off, earliest: 120, spread: 0 })
+}
+
+test "the fullest window is as full as any" (ticks: List<u8>, width: u8) {
+  delays = ticks.sorted().map(each => Delay { ticks: each, occurrence: 0, bits: 0.0 })
+  (first, end) = fullest_window(delays, Int(width) + 1)
+  expect first == end or delays[end - 1].ticks - delays[first].ticks <= width
+  for low in ticks {
+    expect ticks.count(each => low <= each <= Int(low) + width) <= end - first
+  }
+}
