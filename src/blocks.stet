@@ -3,6 +3,8 @@
 // A block is the size of its wording as a LEB128 number, the wording, and the timeline.
 import leb128
 import ./logs { Log }
+import ./mining
+import ./pruning
 import ./range_coder { Damaged }
 import ./timelines { Household }
 import ./wordings
@@ -15,11 +17,14 @@ pub fn pack(text: [u8]) -> List<u8> {
   claim gives_back(result, text)
 
   log = logs.parse(text)
+  household = Household.of(log.wording)
+  kept = pruning.keep_what_pays(household, mining.propose(household, log.events), log.events)
+
   wording = wordings.encode(log.wording)
   var block = List<u8>()
   leb128.put(edit block, u64(wording.size))
   block.extend(wording)
-  block.extend(timelines.encode(Household.of(log.wording), [], log.events))
+  block.extend(timelines.encode(household, kept, log.events))
 
   // The log may be deleted once it's packed, so a slip has to be found now.
   if not gives_back(block, text) { panic("a block didn't unpack to the text that was packed") }
