@@ -1,10 +1,11 @@
 // Proposes rules, from estimates of what they'd save. Whether one is kept is decided in pruning.
 //
 // For each effect, it lists the delay since the last event of every other kind, however many events
-// came between. It proposes the window of delays that saves most, sets aside the events that this
-// explains, and looks again.
+// came between, and the time of day. It proposes the window of delays that saves most, sets aside
+// the events that this explains, and looks again.
 import ./logs { Event, Kind, Ticks }
-import ./rules { Rule }
+import ./queues
+import ./rules { Rule, Trigger }
 import ./timelines { Household }
 
 // The work grows with the square of the number of kinds, so only the commonest are paired.
@@ -24,8 +25,9 @@ data Delay { ticks: Ticks, occurrence: Size, bits: F64 }
 // The delays from `first` up to `end`, in a sorted list.
 data Window { first: Size, end: Size, saving: F64 }
 
-// `trials` is the number of times that a rule with this cause would expect something.
-data Lead { cause: Kind, trials: Size, delays: List<Delay>, window: Window }
+// The delays count from `origin` after the trigger. `trials` is the number of times that a rule
+// with this trigger would expect something.
+data Lead { trigger: Trigger, origin: Ticks, trials: Size, delays: List<Delay>, window: Window }
 
 // Returns the most promising rule first.
 pub fn propose(household: Household, events: [Event]) -> List<Rule> {
@@ -37,21 +39,61 @@ pub fn propose(household: Household, events: [Event]) -> List<Rule> {
     }
   }
 
+  day = household.tick.per_day()
+  days = events.chunks_by(event => event.time / day).size
   var proposals = List<(Rule, F64)>()
   for effect, effects in by_kind {
     if effects.size < min_hits { continue }
     var leads = List<Lead>()
+
+    // Days are also counted from noon, for a habit that straddles midnight.
+    for origin in [0, day / 2] {
+      if lead_of(:daily, origin, days, times_of_day(effects, origin, day)) is some(lead) {
+        leads.push(lead)
+      }
+    }
+
     for cause, causes in by_kind {
-      delays = delays_between(causes, effects, 2 * household.tick.per_day())
-      window = best_window(delays, causes.size) else continue
-      leads.push(Lead { cause: Kind(cause), trials: causes.size, delays, window })
+      delays = delays_between(causes, effects, 2 * day)
+      if lead_of(:after(Kind(cause)), 0, causes.size, delays) is some(lead) { leads.push(lead) }
     }
 
     proposals.append(follow_leads(leads, Kind(effect), effects.size))
   }
 
   proposals.sort_by(proposal => -proposal.1)
-  proposals.first_items(rules.max_rules).map(proposal => proposal.0)
+  first_that_fit(proposals.map(proposal => proposal.0))
+}
+
+// The agenda has room for only so many habits.
+fn first_that_fit(proposed: [Rule]) -> List<Rule> {
+  var fitting = List<Rule>(), habits = 0
+  for rule in proposed {
+    if rule.trigger is :daily { habits += 1 }
+    if rule.trigger is :after(_) or habits <= queues.capacity { fitting.push(rule) }
+  }
+
+  fitting.truncate(rules.max_rules)
+  fitting
+}
+
+fn lead_of(trigger: Trigger, origin: Ticks, trials: Size, take delays: List<Delay>) -> Lead? {
+  window = try best_window(delays, trials)
+  Lead { trigger, origin, trials, delays, window }
+}
+
+// Returns, in order, the time of day of each effect. A habit comes once, so of effects that follow
+// each other within half an hour, only the first counts.
+fn times_of_day(effects: [Occurrence], origin: Ticks, day: Int) -> List<Delay> {
+  var delays = List<Delay>()
+  for occurrence, effect in effects {
+    if occurrence > 0 and (effect.time - effects[occurrence - 1].time).abs() < day / 48 { continue }
+    ticks = (effect.time - origin).floor_mod(day)
+    delays.push(Delay { ticks, occurrence, bits: effect.bits })
+  }
+
+  delays.sort_by_int(delay => delay.ticks)
+  delays
 }
 
 // Returns, in order of size, each effect's delay since the last cause. A cause from before the
@@ -76,15 +118,14 @@ fn follow_leads(take leads: List<Lead>, effect: Kind, occurrences: Size) -> List
   var open_leads = leads
   while open_leads.max_by(lead => lead.window.saving) is some(best) {
     hits = best.delays[best.window.first..best.window.end]
-    earliest = hits[0].ticks
-    spread = hits[hits.size - 1].ticks - earliest
-    proposals.push((Rule { cause: best.cause, effect, earliest, spread }, best.window.saving))
+    earliest = best.origin + hits[0].ticks
+    spread = hits[hits.size - 1].ticks - hits[0].ticks
+    proposals.push((Rule { trigger: best.trigger, effect, earliest, spread }, best.window.saving))
     for hit in hits { is_explained[hit.occurrence] = true }
 
     open_leads = open_leads.filter_map(lead => {
       delays = lead.delays.filter(delay => not is_explained[delay.occurrence])
-      window = try best_window(delays, lead.trials)
-      Lead { cause: lead.cause, trials: lead.trials, delays, window }
+      lead_of(lead.trigger, lead.origin, lead.trials, delays)
     })
   }
 
@@ -128,7 +169,7 @@ fn fullest_window(delays: [Delay], width: Int) -> (Size, Size) {
 
 // Estimates what `hits` expected events cost, if they're spread evenly over a window.
 fn bits_as_expected(hits: Size, width: Int, trials: Size) -> F64 {
-  F64(hits) * (F64(width).log2() + 0.5 * (F64(trials) / F64(hits)).log2())
+  F64(hits) * (F64(width).log2() + 0.5 * (F64(max(trials, hits)) / F64(hits)).log2())
 }
 
 // The coder learns where in a window events tend to fall, so a thin tail on either side can be

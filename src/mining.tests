@@ -28,12 +28,12 @@ fn hall_log(noise: Size, jitter: Size = 0) -> List<Event> {
 
 test "the light's timer is found, however many unrelated events come between" {
   proposed = propose(household_of(52), hall_log(noise: each(1, 5, 60)))
-  expect proposed.has(Rule { cause: motion, effect: light_off, earliest: 120, spread: 0 })
+  expect proposed.has(Rule { trigger: :after(motion), effect: light_off, earliest: 120, spread: 0 })
 }
 
 test "a timer that varies gets a window that covers it" {
   proposed = propose(household_of(52), hall_log(noise: 3, jitter: 2))
-  expect proposed.has(Rule { cause: motion, effect: light_off, earliest: 118, spread: 4 })
+  expect proposed.has(Rule { trigger: :after(motion), effect: light_off, earliest: 118, spread: 4 })
 }
 
 test "a light with two sensors gets a pairing for each" {
@@ -43,7 +43,26 @@ test "a light with two sensors gets a pairing for each" {
   }
 
   proposed = propose(household_of(53), events)
-  expect proposed.has(Rule { cause: each(motion, 52), effect: light_off, earliest: 120, spread: 0 })
+  expect proposed.has(Rule {
+    trigger: :after(each(motion, 52)),
+    effect: light_off,
+    earliest: 120,
+    spread: 0,
+  })
+}
+
+test "a daily habit is found, even one that straddles midnight" {
+  usual = each(7 * 3600, 86_400)
+  var events = List<Event>(), rng = random.new(9)
+  for day in 0..100 {
+    events.push(Event { time: day * 86_400 + usual + rng.between(-2, 2), kind: 1 })
+    for _ in 0..5 {
+      events.push(Event { time: day * 86_400 + rng.below(86_400), kind: 0 })
+    }
+  }
+
+  proposed = propose(household_of(2), events.sorted_by(event => event.time))
+  expect proposed.has(Rule { trigger: :daily, effect: 1, earliest: usual - 2, spread: 4 })
 }
 
 test "the fullest window is as full as any" (ticks: List<u8>, width: u8) {

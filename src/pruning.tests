@@ -1,7 +1,7 @@
 import random
 
 const hall = Household { tick: :second, device_by_kind: [0, 1, 2] }
-const timer = Rule { cause: 0, effect: 1, earliest: 120, spread: 0 }
+const timer = Rule { trigger: :after(0), effect: 1, earliest: 120, spread: 0 }
 
 // Each hour has a motion, a bell soon after, and the light going off two minutes after the motion.
 fn hall_log(hours: Size) -> List<Event> {
@@ -17,7 +17,7 @@ fn hall_log(hours: Size) -> List<Event> {
 }
 
 test "a true pairing is kept, and one that never comes true isn't" {
-  wrong = Rule { cause: 1, effect: 2, earliest: 5, spread: 0 }
+  wrong = Rule { trigger: :after(1), effect: 2, earliest: 5, spread: 0 }
   expect keep_what_pays(hall, each([timer, wrong], [wrong, timer]), hall_log(100)) == [timer]
 }
 

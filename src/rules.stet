@@ -5,8 +5,11 @@ import ./range_coder { Coder, Damaged }
 
 pub const max_rules = 128
 
-// Expects the effect between `earliest` and `earliest + spread` after the last event of the cause.
-pub data Rule { cause: Kind, effect: Kind, earliest: Ticks, spread: Ticks }
+// A pairing counts from the last event of its cause, and a daily habit from midnight.
+pub type Trigger = after(Kind) | daily
+
+// Expects the effect between `earliest` and `earliest + spread` after the trigger.
+pub data Rule { trigger: Trigger, effect: Kind, earliest: Ticks, spread: Ticks }
 
 // A decoder passes no rules. `day` is the number of ticks in one, and no delay is longer than two.
 pub fn code_all<C: Coder>(edit coder: C, rules: [Rule], kind_count: Size, day: Int) -> List<Rule> {
@@ -14,9 +17,13 @@ pub fn code_all<C: Coder>(edit coder: C, rules: [Rule], kind_count: Size, day: I
   count = coder.bits(8, rules.size)
   if count > max_rules { fail Damaged {} }
   for index in 0..count {
-    rule = rules.get(index) else Rule { cause: 0, effect: 0, earliest: 0, spread: 0 }
+    rule = rules.get(index) else Rule { trigger: :daily, effect: 0, earliest: 0, spread: 0 }
+    trigger_number = if rule.trigger is :after(cause) { Int(cause) + 1 } else { 0 }
     coded.push(Rule {
-      cause: Kind(kinds.code_below(edit coder, kind_count, rule.cause)),
+      trigger: match kinds.code_below(edit coder, kind_count + 1, trigger_number) {
+        0 => :daily
+        number => :after(Kind(number - 1))
+      },
       effect: Kind(kinds.code_below(edit coder, kind_count, rule.effect)),
       earliest: delays.code_below(edit coder, 2 * day, rule.earliest),
       spread: delays.code_below(edit coder, 2 * day, rule.spread),

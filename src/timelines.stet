@@ -72,7 +72,7 @@ fn start<C: Coder>(edit coder: C, household: Household, known_rules: [Rule]) -> 
   coded = rules.code_all(edit coder, known_rules, kind_count, household.tick.per_day())
   Model {
     tick: household.tick,
-    forecast: Forecast(coded, kind_count),
+    forecast: Forecast(coded, kind_count, household.tick.per_day()),
     rules: coded,
     surprises: Surprises(household.device_by_kind),
   }

@@ -33,7 +33,7 @@ const motion: u32 = 0
 const light_off: u32 = 1
 const bell: u32 = 2
 const hall = Household { tick: :second, device_by_kind: [0, 1, 2] }
-const hall_timer = Rule { cause: motion, effect: light_off, earliest: 120, spread: 0 }
+const hall_timer = Rule { trigger: :after(motion), effect: light_off, earliest: 120, spread: 0 }
 
 fn events_of(pairs: [(Int, u32)]) -> List<Event> {
   pairs.map(((time, kind)) => Event { time, kind })
@@ -85,32 +85,63 @@ test "an expected event costs under 2 bits, with a bell ringing at random before
 
 test "when more is expected than the queue holds, the rest are surprises" {
   household = Household { tick: :second, device_by_kind: List.filled_by(101, kind => u32(kind)) }
-  known =
-    List.filled_by(100, n => Rule { cause: 0, effect: u32(n + 1), earliest: n + 1, spread: 0 })
+  known = List.filled_by(100, n => Rule {
+    trigger: :after(0),
+    effect: u32(n + 1),
+    earliest: n + 1,
+    spread: 0,
+  })
+
   events = List.filled_by(101, n => Event { time: n, kind: u32(n) })
   expect costs(household, known, events).count(cost => cost.rule is not none) == 32
   expect round_trip(household, events, known) == events
 }
 
+const day = 86_400
+const morning_bell = Rule { trigger: :daily, effect: bell, earliest: 7 * 3600, spread: 0 }
+
+test "a habit is expected once a day, and again after a holiday or a reset clock" {
+  days = [500, 501, 501, 530, 3, 4]
+  events = events_of([(500 * day, motion), (500 * day + 60, bell)])
+    + days.map(number => Event { time: number * day + 7 * 3600, kind: bell })
+  expect rules_that_expected([morning_bell], events) == [none, none, 0, 0, none, none, none, 0]
+  expect round_trip(hall, events, [morning_bell]) == events
+}
+
+test "a habit that skips weekends costs under a bit, and produces nothing on them" {
+  var events = List<Event>(), rng = random.new(2)
+  for number in 0..700 {
+    if number % 7 < 5 {
+      events.push(Event { time: number * day + 7 * 3600, kind: bell })
+    }
+
+    events.push(Event { time: number * day + rng.between(8 * 3600, 20 * 3600), kind: motion })
+  }
+
+  expected = costs(hall, [morning_bell], events).filter(cost => cost.rule == 0)
+  expect expected.size == 500 and expected.sum(cost => cost.bits) < 500.0
+  expect round_trip(hall, events, [morning_bell]) == events
+}
+
 type SmallKind = u32 where it < 3
-data SmallRule { cause: SmallKind, effect: SmallKind, earliest: u8, spread: u8 }
+data SmallRule { cause: SmallKind?, effect: SmallKind, earliest: u8, spread: u8 }
 
 test "events read back the same under any rules, right or wrong" (
   small_rules: List<SmallRule>,
-  steps: List<(i8, SmallKind)>,
+  steps: List<(i8, Bool, SmallKind)>,
 ) {
   known = small_rules.first_items(rules.max_rules).map(rule => Rule {
-    cause: rule.cause,
+    trigger: if rule.cause is some(cause) { :after(cause) } else { :daily },
     effect: rule.effect,
     earliest: rule.earliest,
     spread: rule.spread,
   })
 
-  var events = List<Event>(), time = 1_000_000
-  for (gap, kind) in steps {
-    time += gap
+  var events = List<Event>(), time = 1_000_000_000 - 1_000_000_000 % 1440
+  for (gap, is_leap, kind) in steps {
+    time += Int(gap) * if is_leap { 1440 } else { 1 }
     events.push(Event { time, kind })
   }
 
-  expect round_trip(hall, events, known) == events
+  expect round_trip(Household { ..hall, tick: :minute }, events, known) == events
 }
