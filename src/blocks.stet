@@ -6,6 +6,7 @@ import ./logs { Log }
 import ./mining
 import ./pruning
 import ./range_coder { Damaged }
+import ./rules { Rule }
 import ./timelines { Household }
 import ./wordings
 
@@ -37,7 +38,7 @@ fn gives_back(block: [u8], text: [u8]) -> Bool {
 }
 
 pub fn unpack(block: [u8]) -> List<u8> fails Damaged {
-  log = decode(block)
+  log = decode(block).log
   var text = List<u8>()
   for index in 0..log.events.size {
     if text.size >= full_size { fail Damaged {} }
@@ -47,7 +48,9 @@ pub fn unpack(block: [u8]) -> List<u8> fails Damaged {
   text
 }
 
-fn decode(block: [u8]) -> Log {
+pub data Contents { log: Log, rules: List<Rule>, wording_size: Size }
+
+pub fn decode(block: [u8]) -> Contents fails Damaged {
   var at = 0
   wording_size = leb128.read(block, edit at) else fail Damaged {}
   if wording_size > u64(block.size - at) { fail Damaged {} }
@@ -56,5 +59,9 @@ fn decode(block: [u8]) -> Log {
   wording = wordings.decode(block[at..timeline_start], full_size)
   timeline =
     timelines.decode(Household.of(wording), block[timeline_start..], wording.spellings.size)
-  Log { wording, events: timeline.events }
+  Contents {
+    log: Log { wording, events: timeline.events },
+    rules: timeline.rules,
+    wording_size: Int(wording_size),
+  }
 }

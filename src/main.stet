@@ -6,12 +6,15 @@ import parallel
 import system
 import ./archives { Frame }
 import ./blocks
+import ./range_coder { Damaged }
+import ./reports
 import ./samples
 
 // Compresses a household's log, which has lines such as: 2027-01-08T17:04:05 hall_light off
 type Command =
   | pack(log: cli.FileOrDash, archive: cli.File)  // compress a log into a new archive
   | unpack(archive: cli.File, UnpackOptions)      // give the log back, byte for byte
+  | explain(archive: cli.File, ExplainOptions)    // list the pairings and habits that were learned
   | sample(days: Days)                            // print the log of a made-up household
 
 Command is cli.Cli
@@ -24,6 +27,12 @@ data UnpackOptions {
 }
 
 UnpackOptions is cli.Cli { out as "-o --out FILE" }
+
+data ExplainOptions {
+  events: Bool,  // list every event instead, with its cost in bits and what expected it
+}
+
+ExplainOptions is cli.Cli
 
 type Refusal = archive_exists | output_is_archive
 
@@ -78,23 +87,42 @@ fn read_block(edit reader: io.Reader) -> List<u8>? {
 fn unpack(archive_path: Path, out: Path?) {
   if out is some(path) and io.is_same_file(path, archive_path) { fail Refusal.output_is_archive }
 
+  convert_blocks(archive_path, out, frame => blocks.unpack(frame.block))
+}
+
+fn explain(archive_path: Path, options: ExplainOptions) {
+  convert_blocks(archive_path, none, frame => {
+    contents = blocks.decode(frame.block)
+    if options.events { return reports.trace(contents).into_bytes() }
+    gap = if frame.offset == 0 { "" } else { "\n" }
+    "{gap}block {frame.number} of {frame.count}: {reports.summary(contents)}".into_bytes()
+  })
+}
+
+// Converts the blocks on all cores, and writes the results in order.
+fn convert_blocks(
+  archive_path: Path,
+  out: Path?,
+  convert: pure fn(Frame) -> List<u8> fails Damaged,
+) {
   archive = io.read(archive_path)
   frames = archives.split(archive)
   io.save_or_print(out, add => {
     for batch in frames.chunks(2 * cores.count()) {
-      for text in parallel.map(batch, frame => unpack_frame(frame)) { add(text) }
+      texts = parallel.map(batch, frame => {
+        convert(frame) catch _ { fail archives.Fault.damaged(frame.offset) }
+      })
+
+      for text in texts { add(text) }
     }
   })
-}
-
-fn unpack_frame(frame: Frame) -> List<u8> {
-  blocks.unpack(frame.block) catch _ { fail archives.Fault.damaged(frame.offset) }
 }
 
 fn run(command: Command) {
   match command {
     :pack(log, archive) => pack(log.path(), archive.path())
     :unpack(archive, options) => unpack(archive.path(), options.out?.path())
+    :explain(archive, options) => explain(archive.path(), options)
     :sample(days) => io.with_stdout(add => {
       for day in 0..days { add(samples.day_of_log(day)) }
     })

@@ -1,0 +1,91 @@
+// Says in words what a block has learned, and what its events cost.
+import printf
+import time
+import unicode
+import ./blocks { Contents }
+import ./logs { Log, Wording }
+import ./rules { Rule }
+import ./stamps
+import ./timelines { Cost, Household }
+
+// Lists the rules, with the bytes that each saves once it has been paid for.
+pub fn summary(contents: Contents) -> Text {
+  Contents { log, rules: kept, wording_size } = contents
+  if log.events.is_empty() { return "no events\n" }
+
+  household = Household.of(log.wording)
+  costs = timelines.costs(household, kept, log.events)
+  size = timelines.encode(household, kept, log.events).size
+  savings = List.filled_by(kept.size, index => {
+    timelines.encode(household, kept[..index] + kept[index + 1..], log.events).size - size
+  })
+
+  var rows: List<List<Text>> = [["events", "bits each", "bytes saved", "named as"]]
+  for index in List.filled_by(kept.size, index => index).sorted_by(index => -savings[index]) {
+    named = costs.filter(cost => cost.rule == index)
+    rows.push(row(named, savings[index].with_commas(), describe(kept[index], log.wording)))
+  }
+
+  rows.push(row(costs.filter(cost => cost.rule is none), "", "surprise"))
+  rows.push(row(costs, "", "all, and {wording_size.with_commas()} bytes of names and finer digits"))
+
+  "{line_at(log, 0)} ... {line_at(log, log.events.size - 1)}\n"
+    + unicode.format_table(rows, [:right, :right, :right, :left])
+}
+
+fn row(costs: [Cost], saving: Str, name: Str) -> List<Text> {
+  average = if costs.is_empty() {
+    ""
+  } else {
+    (costs.sum(cost => cost.bits) / F64(costs.size)).to_fixed(2)
+  }
+
+  [costs.size.with_commas(), average, saving, name]
+}
+
+// Lists each event, with its cost in bits and what it was named as.
+pub fn trace(contents: Contents) -> Text {
+  log = contents.log
+  names = contents.rules.map(rule => describe_timing(rule, log.wording))
+  var text = ""
+  for index, cost in timelines.costs(Household.of(log.wording), contents.rules, log.events) {
+    name: Str = if cost.rule is some(rule) { names[rule] } else { "surprise" }
+    text.add("{cost.bits.to_fixed(2).pad_start(6)}  {line_at(log, index)}  <- {name}\n")
+  }
+
+  text
+}
+
+fn line_at(log: Log, index: Int) -> Text {
+  var line = List<u8>()
+  log.write_line(index, edit line)
+  printable(line)
+}
+
+fn printable(bytes: [u8]) -> Text {
+  printf.replace_control_chars(bytes.trim().trim_start_chars(",").utf8_lossy().replace("\t", " "))
+}
+
+fn describe(rule: Rule, wording: Wording) -> Text {
+  "{printable(wording.kinds[rule.effect])} <- {describe_timing(rule, wording)}"
+}
+
+fn describe_timing(rule: Rule, wording: Wording) -> Text {
+  earliest = rule.earliest * wording.tick.millis
+  latest = (rule.earliest + rule.spread) * wording.tick.millis
+  match rule.trigger {
+    :after(cause) =>
+      "{span(delay(earliest), delay(latest))} after {printable(wording.kinds[cause])}"
+    :daily => "daily at {span(time_of_day(earliest), time_of_day(latest))}"
+  }
+}
+
+fn span(from: Str, to: Str) -> Text {
+  if from == to { from } else { "{from} to {to}" }
+}
+
+fn delay(millis: Int) -> Text { time.format_duration(Duration.from_ms(millis)) }
+
+fn time_of_day(millis: Int) -> Text {
+  "{time.TimeOfDay.from_ms_since_midnight(millis % stamps.millis_per_day)}"
+}

@@ -1,0 +1,34 @@
+const timer = Rule { trigger: :after(0), effect: 1, earliest: 2, spread: 0 }
+const chime = Rule { trigger: :daily, effect: 2, earliest: 1439, spread: 2 }
+
+fn contents_of(text: Str, kept: [Rule]) -> Contents {
+  Contents { log: logs.parse(text), rules: kept, wording_size: 60 }
+}
+
+const night = """
+  2027-01-08 23:57:00,hall_motion,1
+  2027-01-08 23:59:00,hall_light,0
+  2027-01-09 00:00:00,chime,1
+
+  """
+
+test "each event is listed with what expected it" {
+  lines = trace(contents_of(night, [timer, chime])).lines().map(line => Text(line[8..]))
+  expect lines == [
+    "2027-01-08 23:57:00,hall_motion,1  <- surprise",
+    "2027-01-08 23:59:00,hall_light,0  <- 2m0s after hall_motion,1",
+    "2027-01-09 00:00:00,chime,1  <- daily at 23:59:00 to 00:01:00",
+  ]
+}
+
+test "a summary has a row for each rule" {
+  text = summary(contents_of(night, [timer, chime]))
+  expect text.contains("  hall_light,0 <- 2m0s after hall_motion,1\n")
+  expect text.contains("  chime,1 <- daily at 23:59:00 to 00:01:00\n")
+  expect summary(contents_of("", [])) == "no events\n"
+}
+
+test "a log can't send commands to the terminal" {
+  contents = contents_of("2027-01-08 23:57:00 \u{1b}[2J\n", [])
+  expect not (trace(contents) + summary(contents)).has(0x1b)
+}
