@@ -6,7 +6,7 @@
 import ./logs { Event, Kind, Ticks }
 import ./queues
 import ./rules { Rule, Trigger }
-import ./timelines { Household }
+import ./timelines { Cost, Household }
 
 // The work grows with the square of the number of kinds, so only the commonest are paired.
 const max_kinds = 256
@@ -32,7 +32,8 @@ data Lead { trigger: Trigger, origin: Ticks, trials: Size, delays: List<Delay>, 
 // Returns the most promising rule first.
 pub fn propose(household: Household, events: [Event]) -> List<Rule> {
   var by_kind = List.filled(min(household.device_by_kind.size, max_kinds), List<Occurrence>())
-  for index, cost in timelines.costs(household, [], events) {
+  surprise_costs = timelines.costs(household, [], events)
+  for index, cost in surprise_costs {
     event = events[index]
     if event.kind < by_kind.size {
       by_kind[event.kind].push(Occurrence { index, time: event.time, bits: cost.bits })
@@ -62,7 +63,30 @@ pub fn propose(household: Household, events: [Event]) -> List<Rule> {
   }
 
   proposals.sort_by(proposal => -proposal.1)
-  first_that_fit(proposals.map(proposal => proposal.0))
+  screen(household, first_that_fit(proposals.map(proposal => proposal.0)), events, surprise_costs)
+}
+
+// Tries all the rules together, and drops those whose events came out hardly cheaper. Among many
+// pairs, some look good by chance, and pruning would take a pass over the events for each of them.
+fn screen(
+  household: Household,
+  proposed: [Rule],
+  events: [Event],
+  surprise_costs: [Cost],
+) -> List<Rule> {
+  var kept = copy proposed
+  loop {
+    var savings = List.filled(kept.size, 0.0)
+    for index, cost in timelines.costs(household, kept, events) {
+      if cost.rule is some(rule) { savings[rule] += surprise_costs[index].bits - cost.bits }
+    }
+
+    failing = List.filled_by(kept.size, rule => rule).filter(rule => savings[rule] < bits_per_rule)
+    if failing.is_empty() { return kept }
+
+    // The most promising get another try, since bad rules may have crowded them out of the queue.
+    for rule in reverse failing[failing.size / 4..] { _ = kept.remove(rule) }
+  }
 }
 
 // The agenda has room for only so many habits.

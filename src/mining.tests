@@ -73,3 +73,13 @@ test "the fullest window is as full as any" (ticks: List<u8>, width: u8) {
     expect ticks.count(each => low <= each <= Int(low) + width) <= end - first
   }
 }
+
+test "nothing is proposed for events that have nothing to do with each other" {
+  var events = List<Event>(), rng = random.new(4), time = 0
+  for _ in 0..20_000 {
+    while not rng.chance(0.1) { time += 1 }
+    events.push(Event { time, kind: u32(rng.below(30)) })
+  }
+
+  expect propose(household_of(30), events) == []
+}
