@@ -4,6 +4,9 @@ import ./range_coder { Chance, Coder, Damaged }
 // Odds follow about this many of the latest answers.
 const memory = 255
 
+// After this many answers, a situation no longer teaches the broader one that it started from.
+const seen_enough = 16
+
 // The odds of one question in one situation.
 pub type Odds { chance: Chance = 32_768, seen: u8 = 0 }
 
@@ -36,6 +39,7 @@ pub inline fn Odds.code_backed<C: Coder>(
   edit coder: C,
   value: Bool,
 ) -> Bool {
+  if @seen >= seen_enough { return @code(edit coder, value) }
   if @seen == 0 { self = Odds { chance: broad.chance, seen: 2 } }
   answer = @code(edit coder, value)
   broad.learn(answer)

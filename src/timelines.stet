@@ -1,6 +1,6 @@
 // Stores a log's rules, and then names each of its events as expected or as a surprise.
 import ./forecasts { Forecast }
-import ./logs { Event, Tick }
+import ./logs { Event, Tick, Ticks }
 import ./range_coder { Coder, Damaged, Decoder, Encoder }
 import ./rules { Rule }
 import ./surprises { Surprises }
@@ -64,14 +64,14 @@ pub fn decode(household: Household, input: [u8], count: Size) -> Timeline fails 
   Timeline { rules: model.rules, events }
 }
 
-type Model { tick: Tick, rules: List<Rule>, forecast: Forecast, surprises: Surprises }
+type Model { latest_time: Ticks, rules: List<Rule>, forecast: Forecast, surprises: Surprises }
 
 // Codes the rules, and returns a model that follows them.
 fn start<C: Coder>(edit coder: C, household: Household, known_rules: [Rule]) -> Model {
   kind_count = household.device_by_kind.size
   coded = rules.code_all(edit coder, known_rules, kind_count, household.tick.per_day())
   Model {
-    tick: household.tick,
+    latest_time: household.tick.latest_time(),
     forecast: Forecast(coded, kind_count, household.tick.per_day()),
     rules: coded,
     surprises: Surprises(household.device_by_kind),
@@ -90,7 +90,7 @@ fn Model.code<C: Coder>(edit self, edit coder: C, event: Event) -> (Size?, Event
     :surprise(deadline) => @surprises.code(edit coder, event, deadline)
   }
 
-  if not (0 <= time <= @tick.latest_time()) { fail Damaged {} }
+  if not (0 <= time <= @latest_time) { fail Damaged {} }
   coded = Event { time, kind }
   @forecast.observe(@surprises, coded)
   @surprises.observe(coded)
