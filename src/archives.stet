@@ -45,20 +45,38 @@ pub fn join(blocks: [List<u8>]) -> List<u8> {
   archive
 }
 
-pub fn split(archive: [u8]) -> List<Frame> fails Fault {
-  if not archive.starts_with(magic) { fail :not_an_archive }
+// The frames that are whole, in the archive's order, and what's wrong with the rest.
+pub data Scan { frames: List<Frame>, faults: List<Fault> }
 
-  var frames = List<Frame>(), offset: Size = 0, last_number = u64(0)
+pub fn scan(archive: [u8]) -> Scan {
+  var frames = List<Frame>(), faults = List<Fault>(), offset: Size = 0
+
+  // This is 0 at the start of an archive, and none after damage, which may have taken any frames.
+  var last_number: u64? = 0
   while offset < archive.size {
-    frame = frame_at(archive, offset) else fail :damaged(offset)
-    if frame.number == 0 or frame.number - 1 != last_number { fail :damaged(offset) }
+    frame = frame_at(archive, offset) else {
+      if last_number is not none { faults.push(:damaged(offset)) }
+      last_number = none
+      distance = archive[offset + 1..].find_bytes(magic) else break
+      offset += 1 + distance
+      continue
+    }
+
+    if last_number is some(last) and (frame.number == 0 or frame.number - 1 != last) {
+      faults.push(:damaged(offset))
+    }
+
     last_number = if frame.number == frame.count { 0 } else { frame.number }
     offset = frame.end
     frames.push(frame)
   }
 
-  if last_number != 0 { fail :cut_short }
-  frames
+  if frames.is_empty() and not archive.starts_with(magic) {
+    return Scan { frames, faults: [:not_an_archive] }
+  }
+
+  if last_number is some(last) and last != 0 { faults.push(:cut_short) }
+  Scan { frames, faults }
 }
 
 // Returns none unless a whole frame starts there, and matches its checksum.

@@ -1,5 +1,12 @@
 fn archive_of(blocks: [Str]) -> List<u8> { join(blocks.map(block => copy block.bytes)) }
 
+// Returns the frames, or fails with the first fault.
+fn split(archive: [u8]) -> List<Frame> {
+  found = scan(archive)
+  if found.faults.first() is some(fault) { fail fault }
+  found.frames
+}
+
 fn blocks_of(archive: [u8]) -> List<Text> { split(archive).map(frame => frame.block.utf8_lossy()) }
 
 test "a frame, worked by hand" {
@@ -30,4 +37,13 @@ test "a block that's missing, repeated or out of order is noticed" {
   expect split(concat([second, third])) fails :damaged(0)
   expect split(concat([first, second, second, third])) fails :damaged(28)
   expect split(concat([first, third, second])) fails :damaged(14)
+}
+
+test "a flipped bit costs only the block that it's in" {
+  var archive = archive_of(["one", "CEL", "six"])
+  at = each(0..archive.size)
+  archive[at] ^= u8(1) << each(0..8)
+  found = scan(archive)
+  expect found.faults == [:damaged(at / 14 * 14)]
+  expect found.frames.map(frame => Int(frame.number)) == [1, 2, 3].filter(n => n != at / 14 + 1)
 }

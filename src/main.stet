@@ -4,7 +4,7 @@ import cores
 import io
 import parallel
 import system
-import ./archives { Frame }
+import ./archives { Fault, Frame, Scan }
 import ./blocks
 import ./range_coder { Damaged }
 import ./reports
@@ -24,6 +24,7 @@ type Days = Int where 0 <= it <= 2_900_000
 
 data UnpackOptions {
   out: cli.File?,  // write the log to this file, and not to standard output
+  salvage: Bool,   // if the archive is damaged, give back the blocks that aren't
 }
 
 UnpackOptions is cli.Cli { out as "-o --out FILE" }
@@ -44,6 +45,8 @@ Refusal is Shown {
     }
   }
 }
+
+data Faults { all: List<Fault> }
 
 data Packed { blocks: List<List<u8>> = [], text_size: Size = 0, lines: Size = 0 }
 
@@ -84,14 +87,25 @@ fn read_block(edit reader: io.Reader) -> List<u8>? {
   if text.is_empty() { none } else { text }
 }
 
-fn unpack(archive_path: Path, out: Path?) {
+fn unpack(archive_path: Path, out: Path?, salvage: Bool) {
   if out is some(path) and io.is_same_file(path, archive_path) { fail Refusal.output_is_archive }
 
-  convert_blocks(archive_path, out, frame => blocks.unpack(frame.block))
+  archive = io.read(archive_path)
+  scan = archives.scan(archive)
+  if not salvage or scan.frames.is_empty() { refuse_faults(scan) }
+  convert_blocks(scan.frames, out, frame => blocks.unpack(frame.block))
+  refuse_faults(scan)
+}
+
+fn refuse_faults(scan: Scan) {
+  if not scan.faults.is_empty() { fail Faults { all: scan.faults } }
 }
 
 fn explain(archive_path: Path, options: ExplainOptions) {
-  convert_blocks(archive_path, none, frame => {
+  archive = io.read(archive_path)
+  scan = archives.scan(archive)
+  refuse_faults(scan)
+  convert_blocks(scan.frames, none, frame => {
     contents = blocks.decode(frame.block)
     if options.events { return reports.trace(contents).into_bytes() }
     gap = if frame.offset == 0 { "" } else { "\n" }
@@ -100,17 +114,11 @@ fn explain(archive_path: Path, options: ExplainOptions) {
 }
 
 // Converts the blocks on all cores, and writes the results in order.
-fn convert_blocks(
-  archive_path: Path,
-  out: Path?,
-  convert: pure fn(Frame) -> List<u8> fails Damaged,
-) {
-  archive = io.read(archive_path)
-  frames = archives.split(archive)
+fn convert_blocks(frames: [Frame], out: Path?, convert: pure fn(Frame) -> List<u8> fails Damaged) {
   io.save_or_print(out, add => {
     for batch in frames.chunks(2 * cores.count()) {
       texts = parallel.map(batch, frame => {
-        convert(frame) catch _ { fail archives.Fault.damaged(frame.offset) }
+        convert(frame) catch _ { fail Faults { all: [:damaged(frame.offset)] } }
       })
 
       for text in texts { add(text) }
@@ -121,7 +129,7 @@ fn convert_blocks(
 fn run(command: Command) {
   match command {
     :pack(log, archive) => pack(log.path(), archive.path())
-    :unpack(archive, options) => unpack(archive.path(), options.out?.path())
+    :unpack(archive, options) => unpack(archive.path(), options.out?.path(), options.salvage)
     :explain(archive, options) => explain(archive.path(), options)
     :sample(days) => io.with_stdout(add => {
       for day in 0..days { add(samples.day_of_log(day)) }
@@ -133,7 +141,10 @@ fn main() -> u8 {
   command = cli.read<Command>("celog") catch e { return cli.report(e) }
   run(command) catch e {
     return match e {
-      archives.Fault(fault) => io.report(1, "celog: {fault}")
+      Faults(faults) => {
+        for fault in faults.all { _ = io.report(1, "celog: {fault}") }
+        1
+      }
       Refusal(refusal) => io.report(2, "celog: {refusal}")
       io.Error(error) => io.report(2, "celog: {error}")
     }

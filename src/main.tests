@@ -114,3 +114,17 @@ test "explain shows the sample household's timers and habits" with scenarios {
       .contains("hall_light off  <- 2m0s after hall_motion detected\n")
   })
 }
+
+test "salvage gives back the blocks that are whole, and still reports the damage" with scenarios {
+  with_tool(() => {
+    var archive = archives.join([blocks.pack("a\n"), blocks.pack("b\n"), blocks.pack("c\n")])
+    second = archive.size / 3
+    archive[second + 10] ^= 1
+    write_file("bad.cel", archive)
+    refusal = failure(1, "the block at byte {second} is damaged or missing")
+    expect run_command("unpack bad.cel") == refusal
+    expect run_command("explain bad.cel") == refusal
+    expect run_command("unpack bad.cel --salvage") == CommandResult { ..refusal, stdout: "a\nc\n" }
+    expect run_command("unpack log.cel --salvage") == CommandResult { stdout: evening }
+  })
+}
