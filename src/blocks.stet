@@ -14,12 +14,19 @@ import ./wordings
 // That's long enough to learn a household's ways, and short enough to follow them as they change.
 pub const full_size = 4 << 20
 
-pub fn pack(text: [u8]) -> List<u8> {
-  claim gives_back(result, text)
+pub data Packed { block: List<u8>, lines: Size, untimed_lines: Size }
+
+pub fn pack(text: [u8]) -> Packed {
+  claim gives_back(result.block, text)
 
   log = logs.parse(text)
   household = Household.of(log.wording)
-  kept = pruning.keep_what_pays(household, mining.propose(household, log.events), log.events)
+  untimed_lines = log.untimed_lines()
+
+  // Text that's mostly without times isn't a log, and may have ten times as many lines to mine.
+  is_log = untimed_lines * 2 <= log.events.size
+  proposed = if is_log { mining.propose(household, log.events) } else { [] }
+  kept = pruning.keep_what_pays(household, proposed, log.events)
 
   wording = wordings.encode(log.wording)
   var block = List<u8>()
@@ -29,7 +36,7 @@ pub fn pack(text: [u8]) -> List<u8> {
 
   // The log may be deleted once it's packed, so a slip has to be found now.
   if not gives_back(block, text) { panic("a block didn't unpack to the text that was packed") }
-  block
+  Packed { block, lines: log.events.size, untimed_lines }
 }
 
 fn gives_back(block: [u8], text: [u8]) -> Bool {

@@ -93,6 +93,10 @@ fn renumber_by_frequency(edit lines: [Line], kinds: [List<u8>]) -> List<List<u8>
   order.map(kind => kinds[kind])
 }
 
+pub fn Log.untimed_lines(self) -> Size {
+  @wording.spellings.count(spelling => @wording.styles[spelling.style] is none)
+}
+
 pub fn Log.write_line(self, index: Int, edit out: List<u8>) {
   event = @events[index]
   spelling = @wording.spellings[index]

@@ -48,30 +48,43 @@ Refusal is Shown {
 
 data Faults { all: List<Fault> }
 
-data Packed { blocks: List<List<u8>> = [], text_size: Size = 0, lines: Size = 0 }
+data Total {
+  blocks: List<List<u8>> = [],
+  text_size: Size = 0,
+  lines: Size = 0,
+  untimed_lines: Size = 0,
+}
+
+fn Total.add(edit self, packed: blocks.Packed, text_size: Size) {
+  @blocks.push(packed.block)
+  @text_size += text_size
+  @lines += packed.lines
+  @untimed_lines += packed.untimed_lines
+}
 
 fn pack(log: Path?, archive_path: Path) {
   if io.exists(archive_path) { fail Refusal.archive_exists }
 
-  var packed = cores.fold_stream(
+  var total = cores.fold_stream(
     io.reader_or_stdin(log),
     (edit reader) => read_block(edit reader),
     :in_order,
-    Packed {},
-    (take text) => (blocks.pack(text), text.size, text.split_inclusive('\n').size),
-    (edit total, take next) => {
-      total.blocks.push(next.0)
-      total.text_size += next.1
-      total.lines += next.2
-    },
+    Total {},
+    (take text) => (blocks.pack(text), text.size),
+    (edit sum, take next) => sum.add(next.0, next.1),
   ).0
 
-  if packed.blocks.is_empty() { packed.blocks.push(blocks.pack([])) }
-  archive = archives.join(packed.blocks)
+  if total.blocks.is_empty() { total.add(blocks.pack([]), 0) }
+  archive = archives.join(total.blocks)
   io.save_new(archive_path, archive)
-  Console.print(
-    "{packed.lines.with_commas()} lines: {packed.text_size.with_commas()} bytes packed into {archive.size.with_commas()}"
-  )
+
+  sizes = "{total.text_size.with_commas()} bytes packed into {archive.size.with_commas()}"
+  Console.print("{total.lines.with_commas()} lines, {sizes}")
+  if total.untimed_lines > 0 {
+    Console.print(
+      "lines with no time like 2027-01-08T17:04:05, kept as they are: {total.untimed_lines.with_commas()}"
+    )
+  }
 }
 
 // Returns the text of the next block, or none at the end of the log.

@@ -117,7 +117,7 @@ test "explain shows the sample household's timers and habits" with scenarios {
 
 test "salvage gives back the blocks that are whole, and still reports the damage" with scenarios {
   with_tool(() => {
-    var archive = archives.join([blocks.pack("a\n"), blocks.pack("b\n"), blocks.pack("c\n")])
+    var archive = archives.join(["a\n", "b\n", "c\n"].map(text => blocks.pack(text).block))
     second = archive.size / 3
     archive[second + 10] ^= 1
     write_file("bad.cel", archive)
@@ -126,5 +126,14 @@ test "salvage gives back the blocks that are whole, and still reports the damage
     expect run_command("explain bad.cel") == refusal
     expect run_command("unpack bad.cel --salvage") == CommandResult { ..refusal, stdout: "a\nc\n" }
     expect run_command("unpack log.cel --salvage") == CommandResult { stdout: evening }
+  })
+}
+
+test "pack says what it did, and how many lines had no time" with scenarios {
+  with_tool(() => {
+    printed = run_command("pack - new.cel", input: "time device value\n" + evening).stdout
+    expect printed
+      == "5 lines, 164 bytes packed into {bytes_of("new.cel").size}\n"
+        + "lines with no time like 2027-01-08T17:04:05, kept as they are: 1\n"
   })
 }
