@@ -1,4 +1,7 @@
+import crc
+import ./archives
 import ./generated
+import ./samples
 
 test "any bytes come back the same" (text: List<u8>) { expect unpack(pack(text).block) == text }
 
@@ -17,4 +20,49 @@ test "a changed block doesn't cause a panic" (
     block[Int(position) % block.size] = byte
     _ = unpack(block) catch _ { [] }
   }
+}
+
+// Packed by the first version: a heading, four weeks of the sample, and two lines in other styles.
+// Any change to the odds or to what's asked changes the format, and needs a new magic number.
+const four_weeks: [u8] = embed "../test/four_weeks.cel"
+
+test "an archive from the first version still unpacks" {
+  text = unpack(archives.scan(four_weeks).frames[0].block)
+  expect text.size == 314_968 and crc.crc32(0, text) == 0xec63ad70
+}
+
+fn sample_block(days: Size) -> List<u8> {
+  pack(List.filled_by(days, day => samples.day_of_log(day)).flatten()).block
+}
+
+test "each rule in a packed block saves more than it costs" {
+  Contents { log, rules: kept, .. } = decode(sample_block(14))
+  household = Household.of(log.wording)
+  size = timelines.encode(household, kept, log.events).size
+  expect kept.size >= 5
+  for rule in kept {
+    expect timelines.encode(household, kept.filter(other => other != rule), log.events).size > size
+  }
+}
+
+test "in the sample household, a light that its timer turns off costs under 2 bits" {
+  Contents { log, rules: kept, .. } = decode(sample_block(28))
+  costs = timelines.costs(Household.of(log.wording), kept, log.events)
+  for room in ["hall", "kitchen", "bathroom", "stairs"] {
+    var count = 0, bits = 0.0
+    for index, event in log.events {
+      if log.wording.kinds[event.kind] != " {room}_light off\n".bytes { continue }
+      expect costs[index].rule is not none
+      count += 1
+      bits += costs[index].bits
+    }
+
+    expect count > 50 and bits < 2.0 * F64(count)
+  }
+}
+
+test "a forged block with rules doesn't cause a panic" (position: u16, byte: u8) {
+  var block = copy archives.scan(four_weeks).frames[0].block
+  block[Int(position) % block.size] = byte
+  _ = unpack(block) catch _ { [] }
 }
