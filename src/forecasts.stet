@@ -62,6 +62,12 @@ pub fn Forecast.new(rules: [Rule], kind_count: Size, day: Int) -> Forecast {
 
 // Codes which expectation the event meets, and when, or else that it meets none.
 pub fn Forecast.name<C: Coder>(edit self, edit coder: C, past: Surprises, event: Event) -> Naming {
+  // Whatever a decoder reads, an expected event is one that was pending, and is inside its window.
+  claim if succeeds and result is :expected(_, kind, time) {
+    (any each in old @queue.pending { allows(each, kind, time) })
+      or (any each in old @agenda.pending { allows(each, kind, time) })
+  }
+
   var deadline = Int.max_value()
   for index in 0..@queue.pending.size {
     if @ask(edit coder, past, @queue.pending[index], event, edit deadline) is some(naming) {
@@ -76,6 +82,10 @@ pub fn Forecast.name<C: Coder>(edit self, edit coder: C, past: Surprises, event:
   }
 
   :surprise(deadline)
+}
+
+spec fn allows(expectation: Expectation, kind: Kind, time: Int) -> Bool {
+  kind == expectation.effect and expectation.opens <= time <= expectation.closes
 }
 
 inline fn Forecast.ask<C: Coder>(

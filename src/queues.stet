@@ -1,8 +1,6 @@
 // The queue of pending expectations.
 import ./logs { Event, Kind }
 
-must not panic
-
 pub const capacity = 32
 
 // A rule expects an event of the kind `effect`, at a time from `opens` to `closes`.
@@ -23,6 +21,7 @@ pub fn Queue.new() -> Queue { Queue {} }
 pub fn Queue.add(edit self, expectation: Expectation) {
   claim every each in @pending { each == expectation or (old @pending).has(each) }
   claim if old @pending.size < capacity { @pending.has(expectation) }
+  claim never panics
 
   if @pending.find_where(each => each.rule == expectation.rule) is some(stale) {
     _ = @pending.remove(stale)
@@ -39,6 +38,7 @@ pub fn Queue.add(edit self, expectation: Expectation) {
 pub fn Queue.settle(edit self, event: Event) {
   claim every each in @pending { each.closes >= event.time and (old @pending).has(each) }
   claim every each in old @pending { is_ended(each, event) or @pending.has(each) }
+  claim never panics
 
   @pending.retain(each => not is_ended(each, event))
 }
