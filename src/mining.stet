@@ -16,6 +16,10 @@ const bits_per_rule = 100.0
 const min_hits = 4
 const max_widenings = 4
 
+// The coder can often tell when an expectation won't come true, as when a light is already on, so
+// only this share of the doubt is charged. Charging all of it made the sample's archive 2% larger.
+const unforeseen_share = 0.5
+
 // An event of some kind, with its place among all events, and what it costs as a surprise.
 data Occurrence { index: Size, time: Ticks, bits: F64 }
 
@@ -193,7 +197,8 @@ fn fullest_window(delays: [Delay], width: Int) -> (Size, Size) {
 
 // Estimates what `hits` expected events cost, if they're spread evenly over a window.
 fn bits_as_expected(hits: Size, width: Int, trials: Size) -> F64 {
-  F64(hits) * (F64(width).log2() + 0.5 * (F64(max(trials, hits)) / F64(hits)).log2())
+  doubt = (F64(max(trials, hits)) / F64(hits)).log2()
+  F64(hits) * (F64(width).log2() + unforeseen_share * doubt)
 }
 
 // The coder learns where in a window events tend to fall, so a thin tail on either side can be
