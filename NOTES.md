@@ -11,3 +11,17 @@
 4. The queue of pending expectations never holds more than its fixed size.
 5. An event that comes when it's expected costs only a few bits, whatever came in between.
 6. If the card damages my archive, I'm told so, and I'm never given wrong events.
+
+## Other rules
+- A time is `YYYY-MM-DD`, a `T` or a space, and `HH:MM:SS`, and may go on with up to nine decimal places and a `Z` or an offset. A line that starts any other way, even with a leap second, is kept as text, and `pack` says how many there were.
+- The value is the last word of a line. Words are parted by a space, a tab, a comma, a semicolon or `=`.
+- Delays and habits follow the clock as it's written, and ignore its offset.
+- Times are predicted to the minute, second, tenth, hundredth or millisecond, whichever is the coarsest that nine in ten of a block's times fit. Finer digits are stored as they are.
+- Each block learns by itself, so a rule has to pay for itself in each block that has it. A block has at most 128 rules, of which at most 32 are habits. They're sought among its 256 commonest pairs of device and value, with delays of under two days. Anything else is stored as a surprise.
+- A block in which most lines have no time isn't searched for rules.
+- A pairing counts from the last of its causes: each new cause starts the wait again. Its effect ends the wait, even if it comes early.
+- When the queue is full, the expectation that closes last is forgotten.
+- Without `--salvage`, an archive that fails a checksum gives no output at all. With it, the exit code is still 1.
+- If archives were joined, losing a whole one of them isn't noticed.
+- `unpack -o` replaces an existing file, unless that's the archive.
+- The bits that `explain` shows for an event leave out its finer digits, which are in the total beside the names.
