@@ -49,24 +49,39 @@ pub fn join(blocks: [List<u8>]) -> List<u8> {
 pub data Scan { frames: List<Frame>, faults: List<Fault> }
 
 pub fn scan(archive: [u8]) -> Scan {
+  // With no faults, every byte is in a frame.
+  claim if result.faults.is_empty() {
+    result.frames.last()?.end == archive.size and are_adjacent(result.frames)
+  }
+
+  // With no faults, each frame has all the others of its archive around it, in order.
+  claim if result.faults.is_empty() {
+    every index in 0..result.frames.size { has_siblings(result.frames, index) }
+  }
+
   var frames = List<Frame>(), faults = List<Fault>(), offset: Size = 0
 
-  // This is 0 at the start of an archive, and none after damage, which may have taken any frames.
-  var last_number: u64? = 0
+  // Damage may have taken any frames, so any may come after it.
+  var is_after_damage = false
   while offset < archive.size {
+    invariant offset <= archive.size
+    invariant if faults.is_empty() {
+      not is_after_damage
+        and offset == (frames.last()?.end else 0)
+        and are_adjacent(frames)
+        and are_in_order(frames)
+    }
+
     frame = frame_at(archive, offset) else {
-      if last_number is not none { faults.push(:damaged(offset)) }
-      last_number = none
+      if not is_after_damage { faults.push(:damaged(offset)) }
+      is_after_damage = true
       distance = archive[offset + 1..].find_bytes(magic) else break
       offset += 1 + distance
       continue
     }
 
-    if last_number is some(last) and (frame.number == 0 or frame.number - 1 != last) {
-      faults.push(:damaged(offset))
-    }
-
-    last_number = if frame.number == frame.count { 0 } else { frame.number }
+    if not is_after_damage and not frame.may_follow(frames.last()) { faults.push(:damaged(offset)) }
+    is_after_damage = false
     offset = frame.end
     frames.push(frame)
   }
@@ -75,8 +90,83 @@ pub fn scan(archive: [u8]) -> Scan {
     return Scan { frames, faults: [:not_an_archive] }
   }
 
-  if last_number is some(last) and last != 0 { faults.push(:cut_short) }
+  if not is_after_damage and frames.last() is some(last) and last.number != last.count {
+    faults.push(:cut_short)
+  }
+
+  proof if faults.is_empty() { order_leaves_none_out(frames) }
   Scan { frames, faults }
+}
+
+fn Frame.may_follow(self, previous: read Frame?) -> Bool {
+  if previous is some(before) and before.number != before.count {
+    return @number > 0 and @number - 1 == before.number and @count == before.count
+  }
+
+  @number == 1
+}
+
+spec fn are_adjacent(frames: [Frame]) -> Bool {
+  every index, frame in frames {
+    frame.offset == if index == 0 { 0 } else { frames[index - 1].end }
+  }
+}
+
+spec fn are_in_order(frames: [Frame]) -> Bool {
+  every index, frame in frames {
+    if index == 0 or frames[index - 1].number == frames[index - 1].count {
+      frame.number == 1
+    } else {
+      frame.number == frames[index - 1].number + 1 and frame.count == frames[index - 1].count
+    }
+  }
+}
+
+// Whether a frame that says it's number 2 of 3 has number 1 of 3 before it, and 3 of 3 after it.
+spec fn has_siblings(frames: [Frame], index: Int) -> Bool {
+  require 0 <= index < frames.size
+
+  frame = frames[index]
+  first = index + 1 - frame.number
+  0 <= first <= index < first + frame.count <= frames.size
+    and every other in first..first + frame.count {
+      frames[other].number == other - first + 1 and frames[other].count == frame.count
+    }
+}
+
+proof fn order_leaves_none_out(frames: [Frame]) {
+  require are_in_order(frames)
+  require frames.last() is some(last) and last.number == last.count
+  claim every index in 0..frames.size { has_siblings(frames, index) }
+
+  prove every index in 0..frames.size { has_siblings(frames, index) } by {
+    has_earlier_siblings(frames, index)
+    has_later_siblings(frames, index)
+  }
+}
+
+proof fn has_earlier_siblings(frames: [Frame], index: Int) {
+  require are_in_order(frames), 0 <= index < frames.size
+  claim 1 <= frames[index].number <= index + 1
+  claim every other in index + 1 - frames[index].number..=index {
+    frames[other].number == frames[index].number + other - index
+      and frames[other].count == frames[index].count
+  }
+
+  if index > 0 { has_earlier_siblings(frames, index - 1) }
+}
+
+proof fn has_later_siblings(frames: [Frame], index: Int) {
+  require are_in_order(frames), 0 <= index < frames.size
+  require frames.last() is some(last) and last.number == last.count
+  decreases frames.size - index
+  claim 0 <= frames[index].count - frames[index].number < frames.size - index
+  claim every other in index..=index + frames[index].count - frames[index].number {
+    frames[other].number == frames[index].number + other - index
+      and frames[other].count == frames[index].count
+  }
+
+  if index + 1 < frames.size { has_later_siblings(frames, index + 1) }
 }
 
 // Returns none unless a whole frame starts there, and matches its checksum.

@@ -39,6 +39,11 @@ test "a block that's missing, repeated or out of order is noticed" {
   expect split(concat([first, third, second])) fails :damaged(14)
 }
 
+test "the start of one archive and the end of a shorter one aren't taken for a whole one" {
+  (long, short) = (archive_of(List.filled(41, "one")), archive_of(["two", "six"]))
+  expect split(concat([long[..14], short[14..]])) fails :damaged(14)
+}
+
 test "a flipped bit costs only the block that it's in" {
   var archive = archive_of(["one", "CEL", "six"])
   at = each(0..archive.size)
