@@ -22,6 +22,7 @@
 - A pairing counts from the last of its causes: each new cause starts the wait again. Its effect ends the wait, even if it comes early.
 - When the queue is full, the expectation that closes last is forgotten.
 - Without `--salvage`, an archive that fails a checksum gives no output at all. With it, the exit code is still 1.
-- If archives were joined, losing a whole one of them isn't noticed.
+- If archives were joined, losing a whole one of them isn't noticed. Losing a part of one is, since each block has a 32-bit id of its archive. Archives from the first version have no id, so the start of one and the end of another with as many blocks pass for a whole one. Unpacking them and packing them again mends that.
+- The first version of the program can't read today's archives.
 - `unpack -o` replaces an existing file, unless that's the archive.
 - The bits that `explain` shows for an event leave out its finer digits, which are in the total beside the names.

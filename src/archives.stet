@@ -1,19 +1,25 @@
 // An archive is a series of frames, one for each block:
 //
-//   4 bytes  "CEL1"
+//   4 bytes  "CEL2"
+//   4 bytes  the archive's id, which is the CRC-32 of all its blocks, lowest byte first
 //   LEB128   the block's number, from 1
 //   LEB128   how many blocks the archive has
 //   LEB128   the block's size
 //            the block
 //   4 bytes  the CRC-32 of all the above, lowest byte first
 //
-// Archives that are joined end to end read as their logs joined.
+// Archives that are joined end to end read as their logs joined. If the end of one and the start of
+// the next are lost, the id shows that what's left isn't one archive.
+//
+// The first version's frames start with "CEL1", and have no id. They're read, but not written.
 import crc
 import leb128
 
 must not panic
 
-const magic = "CEL1"
+const magic = "CEL2"
+const first_magic = "CEL1"
+const magic_start = "CEL"
 
 // The offset is where a frame should have been, and the right one wasn't.
 pub type Fault = not_an_archive | damaged(offset: Size) | cut_short
@@ -28,14 +34,18 @@ Fault is Shown {
   }
 }
 
-pub data Frame { offset: Size, end: Size, number: u64, count: u64, block: [u8] }
+pub data Frame { offset: Size, end: Size, id: u32?, number: u64, count: u64, block: [u8] }
 
 pub fn join(blocks: [List<u8>]) -> List<u8> {
   require blocks.size > 0
 
+  var id = u32(0)
+  for block in blocks { id = crc.crc32(id, block) }
+
   var archive = List<u8>()
   for index, block in blocks {
     var frame = copy magic.bytes
+    frame.put_le32(id)
     for number in [index + 1, blocks.size, block.size] { leb128.put(edit frame, u64(number)) }
     frame.extend(block)
     archive.extend(frame)
@@ -75,7 +85,7 @@ pub fn scan(archive: [u8]) -> Scan {
     frame = frame_at(archive, offset) else {
       if not is_after_damage { faults.push(:damaged(offset)) }
       is_after_damage = true
-      distance = archive[offset + 1..].find_bytes(magic) else break
+      distance = archive[offset + 1..].find_bytes(magic_start) else break
       offset += 1 + distance
       continue
     }
@@ -86,7 +96,7 @@ pub fn scan(archive: [u8]) -> Scan {
     frames.push(frame)
   }
 
-  if frames.is_empty() and not archive.starts_with(magic) {
+  if frames.is_empty() and not archive.starts_with(magic) and not archive.starts_with(first_magic) {
     return Scan { frames, faults: [:not_an_archive] }
   }
 
@@ -100,7 +110,10 @@ pub fn scan(archive: [u8]) -> Scan {
 
 fn Frame.may_follow(self, previous: read Frame?) -> Bool {
   if previous is some(before) and before.number != before.count {
-    return @number > 0 and @number - 1 == before.number and @count == before.count
+    return @number > 0
+      and @number - 1 == before.number
+      and @count == before.count
+      and @id == before.id
   }
 
   @number == 1
@@ -112,12 +125,14 @@ spec fn are_adjacent(frames: [Frame]) -> Bool {
   }
 }
 
+spec fn are_siblings(a: Frame, b: Frame) -> Bool { a.id == b.id and a.count == b.count }
+
 spec fn are_in_order(frames: [Frame]) -> Bool {
   every index, frame in frames {
     if index == 0 or frames[index - 1].number == frames[index - 1].count {
       frame.number == 1
     } else {
-      frame.number == frames[index - 1].number + 1 and frame.count == frames[index - 1].count
+      frame.number == frames[index - 1].number + 1 and are_siblings(frame, frames[index - 1])
     }
   }
 }
@@ -130,7 +145,7 @@ spec fn has_siblings(frames: [Frame], index: Int) -> Bool {
   first = index + 1 - frame.number
   0 <= first <= index < first + frame.count <= frames.size
     and every other in first..first + frame.count {
-      frames[other].number == other - first + 1 and frames[other].count == frame.count
+      frames[other].number == other - first + 1 and are_siblings(frames[other], frame)
     }
 }
 
@@ -150,7 +165,7 @@ proof fn has_earlier_siblings(frames: [Frame], index: Int) {
   claim 1 <= frames[index].number <= index + 1
   claim every other in index + 1 - frames[index].number..=index {
     frames[other].number == frames[index].number + other - index
-      and frames[other].count == frames[index].count
+      and are_siblings(frames[other], frames[index])
   }
 
   if index > 0 { has_earlier_siblings(frames, index - 1) }
@@ -163,7 +178,7 @@ proof fn has_later_siblings(frames: [Frame], index: Int) {
   claim 0 <= frames[index].count - frames[index].number < frames.size - index
   claim every other in index..=index + frames[index].count - frames[index].number {
     frames[other].number == frames[index].number + other - index
-      and frames[other].count == frames[index].count
+      and are_siblings(frames[other], frames[index])
   }
 
   if index + 1 < frames.size { has_later_siblings(frames, index + 1) }
@@ -173,8 +188,14 @@ proof fn has_later_siblings(frames: [Frame], index: Int) {
 fn frame_at(archive: [u8], offset: Size) -> Frame? {
   require offset <= archive.size
 
-  if not archive[offset..].starts_with(magic) { return none }
-  var at = offset + magic.size
+  var at = offset + magic.size, id: u32? = none
+  if archive[offset..].starts_with(magic) {
+    id = try archive.le32(at)
+    at += 4
+  } else if not archive[offset..].starts_with(first_magic) {
+    return none
+  }
+
   number = try leb128.read(archive, edit at)
   count = try leb128.read(archive, edit at)
   size = try leb128.read(archive, edit at)
@@ -183,5 +204,5 @@ fn frame_at(archive: [u8], offset: Size) -> Frame? {
   block_end = at + Int(size)
   checksum = try archive.le32(block_end)
   if checksum != crc.crc32(0, archive[offset..block_end]) { return none }
-  Frame { offset, end: block_end + 4, number, count, block: archive[at..block_end] }
+  Frame { offset, end: block_end + 4, id, number, count, block: archive[at..block_end] }
 }

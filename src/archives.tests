@@ -9,9 +9,26 @@ fn split(archive: [u8]) -> List<Frame> {
 
 fn blocks_of(archive: [u8]) -> List<Text> { split(archive).map(frame => frame.block.utf8_lossy()) }
 
+// The checksums are from zlib.
 test "a frame, worked by hand" {
-  expect archive_of(["ab"])[..9] == concat(["CEL1", [1, 1, 2], "ab"])
-  expect archive_of(["ab"]).size == 13
+  (id, checksum) = (u32(0x9e83486d), u32(0x87635af4))
+  expect archive_of(["ab"]) == concat(["CEL2", id.le_bytes(), [1, 1, 2], "ab", checksum.le_bytes()])
+}
+
+fn first_version_frame(number: u8, count: u8, block: Str) -> List<u8> {
+  frame = concat(["CEL1", [number, count, u8(block.size)], block])
+  frame + crc.crc32(0, frame).le_bytes()
+}
+
+test "the first version's archives are read, and can be joined to new ones" {
+  first = first_version_frame(1, 2, "a") + first_version_frame(2, 2, "b")
+  expect blocks_of(concat([first, archive_of(["c"]), first])) == ["a", "b", "c", "a", "b"]
+  expect scan(concat(["damage", first])).frames.size == 2
+  expect split(first[..8]) fails :damaged(0)
+}
+
+test "a loss between the first version's archives is noticed, if their lengths differ" {
+  expect split(first_version_frame(1, 41, "a") + first_version_frame(2, 2, "b")) fails :damaged(12)
 }
 
 test "blocks come back in order, even from archives that were joined" {
@@ -27,21 +44,42 @@ test "any flipped bit is noticed" {
 test "an archive that's cut short anywhere is noticed" {
   archive = archive_of(["one", "two"])
   expect split(archive[..each(0..archive.size)]) fails _
-  expect split(archive[..14]) fails :cut_short
+  expect split(archive[..18]) fails :cut_short
 }
 
 test "a block that's missing, repeated or out of order is noticed" {
   archive = archive_of(["one", "two", "six"])
-  (first, second, third) = (archive[..14], archive[14..28], archive[28..])
-  expect split(concat([first, third])) fails :damaged(14)
+  (first, second, third) = (archive[..18], archive[18..36], archive[36..])
+  expect split(concat([first, third])) fails :damaged(18)
   expect split(concat([second, third])) fails :damaged(0)
-  expect split(concat([first, second, second, third])) fails :damaged(28)
-  expect split(concat([first, third, second])) fails :damaged(14)
+  expect split(concat([first, second, second, third])) fails :damaged(36)
+  expect split(concat([first, third, second])) fails :damaged(18)
 }
 
 test "the start of one archive and the end of a shorter one aren't taken for a whole one" {
   (long, short) = (archive_of(List.filled(41, "one")), archive_of(["two", "six"]))
-  expect split(concat([long[..14], short[14..]])) fails :damaged(14)
+  expect split(concat([long[..18], short[18..]])) fails :damaged(18)
+}
+
+test "nor are the start and the end of two archives of the same length" {
+  (last_year, this_year) = (archive_of(["one", "two"]), archive_of(["six", "ten"]))
+  expect split(concat([last_year[..18], this_year[18..]])) fails :damaged(18)
+  expect split(first_version_frame(1, 2, "one") + this_year[18..]) fails :damaged(14)
+}
+
+test "whichever blocks are lost from joined archives, it's noticed unless they're whole archives" {
+  joined = [["a1"], ["b1", "b2"], ["c1", "c2"], ["d1", "d2", "d3"]]
+  archive = joined.flat_map(blocks => archive_of(blocks))
+  survivors = each(1..256)
+  var left = List<u8>(), names = List<Text>()
+  for index, frame in split(archive) {
+    if (survivors >> index) & 1 == 0 { continue }
+    left.extend(archive[frame.offset..frame.end])
+    names.push(frame.block.utf8_lossy())
+  }
+
+  is_whole = joined.all(blocks => blocks.all(name => names.has(name) == names.has(blocks[0])))
+  expect scan(left).faults.is_empty() == is_whole
 }
 
 test "a flipped bit costs only the block that it's in" {
@@ -49,6 +87,6 @@ test "a flipped bit costs only the block that it's in" {
   at = each(0..archive.size)
   archive[at] ^= u8(1) << each(0..8)
   found = scan(archive)
-  expect found.faults == [:damaged(at / 14 * 14)]
-  expect found.frames.map(frame => Int(frame.number)) == [1, 2, 3].filter(n => n != at / 14 + 1)
+  expect found.faults == [:damaged(at / 18 * 18)]
+  expect found.frames.map(frame => Int(frame.number)) == [1, 2, 3].filter(n => n != at / 18 + 1)
 }

@@ -129,6 +129,20 @@ test "salvage gives back the blocks that are whole, and still reports the damage
   })
 }
 
+test "what's left of two joined archives isn't taken for one" with scenarios {
+  with_tool(() => {
+    block = blocks.pack("a\n").block
+    first = archives.join(List.filled(each(2, 41), block))
+    second = archives.join(["b\n", "c\n"].map(text => blocks.pack(text).block))
+    cut = archives.scan(first).frames[0].end
+    write_file("bad.cel", first[..cut] + second[archives.scan(second).frames[0].end..])
+    refusal = failure(1, "the block at byte {cut} is damaged or missing")
+    expect run_command("unpack bad.cel") == refusal
+    expect run_command("explain bad.cel") == refusal
+    expect run_command("unpack bad.cel --salvage") == CommandResult { ..refusal, stdout: "a\nc\n" }
+  })
+}
+
 test "pack says what it did, and how many lines had no time" with scenarios {
   with_tool(() => {
     printed = run_command("pack - new.cel", input: "time device value\n" + evening).stdout
