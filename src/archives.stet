@@ -12,6 +12,8 @@
 // the next are lost, the id shows that what's left isn't one archive.
 //
 // The first version's frames start with "CEL1", and have no id. They're read, but not written.
+part proofs/archives
+
 import crc
 import leb128
 
@@ -38,21 +40,74 @@ pub data Frame { offset: Size, end: Size, id: u32?, number: u64, count: u64, blo
 
 pub fn join(blocks: [List<u8>]) -> List<u8> {
   require blocks.size > 0
+  claim is_archive_of(result, blocks)
 
   var id = u32(0)
-  for block in blocks { id = crc.crc32(id, block) }
+  for index, block in blocks {
+    invariant id == id_of(blocks[..index])
+
+    id = crc.crc32(id, block)
+  }
 
   var archive = List<u8>()
   for index, block in blocks {
-    var frame = copy magic.bytes
-    frame.put_le32(id)
-    for number in [index + 1, blocks.size, block.size] { leb128.put(edit frame, u64(number)) }
-    frame.extend(block)
-    archive.extend(frame)
-    archive.put_le32(crc.crc32(0, frame))
+    invariant archive == first_frames(blocks, index)
+
+    put_frame(edit archive, id, index + 1, blocks.size, block)
   }
 
   archive
+}
+
+fn put_frame(edit archive: List<u8>, id: u32, number: Size, count: Size, block: [u8]) {
+  claim archive == old archive + frame_bytes(id, number, count, block)
+
+  var frame = copy magic.bytes
+  frame.put_le32(id)
+  leb128.put(edit frame, u64(number))
+  leb128.put(edit frame, u64(count))
+  leb128.put(edit frame, u64(block.size))
+  frame.extend(block)
+  archive.extend(frame)
+  archive.put_le32(crc.crc32(0, frame))
+}
+
+// The format, for proofs. It's kept apart from the code that writes and reads it.
+pub spec fn is_archive_of(archive: [u8], blocks: [List<u8>]) -> Bool {
+  blocks.size > 0 and archive == first_frames(blocks, blocks.size)
+}
+
+spec fn id_of(blocks: [List<u8>]) -> u32 {
+  last = blocks.last() else return 0
+  crc.crc32_of(id_of(blocks[..blocks.size - 1]), last)
+}
+
+spec fn first_frames(blocks: [List<u8>], count: Int) -> [u8] {
+  if count <= 0 or count > blocks.size { return [] }
+  first_frames(blocks, count - 1)
+    + frame_bytes(id_of(blocks), count, blocks.size, blocks[count - 1])
+}
+
+spec fn frame_bytes(id: u32, number: Int, count: Int, block: [u8]) -> [u8] {
+  require number >= 0, count >= 0
+
+  checked = checked_bytes(id, number, count, block)
+  checked + four_bytes(crc.crc32_of(0, checked))
+}
+
+spec fn checked_bytes(id: u32, number: Int, count: Int, block: [u8]) -> [u8] {
+  require number >= 0, count >= 0
+
+  magic.bytes
+    + four_bytes(id)
+    + leb128.encoding(number)
+    + leb128.encoding(count)
+    + leb128.encoding(block.size)
+    + block
+}
+
+spec fn four_bytes(n: u32) -> [u8] {
+  [u8.wrap(n), u8.wrap(n >> 8), u8.wrap(n >> 16), u8.wrap(n >> 24)]
 }
 
 // The frames that are whole, in the archive's order, and what's wrong with the rest.
@@ -69,6 +124,16 @@ pub fn scan(archive: [u8]) -> Scan {
     every index in 0..result.frames.size { has_siblings(result.frames, index) }
   }
 
+  // Whatever else is damaged, a block is only given out from a frame that matches its checksum.
+  claim every frame in result.frames { is_whole(archive, frame) }
+
+  // What `join` wrote has no faults, and its blocks are found again, all of them and in order.
+  claim every blocks: List<List<u8>> {
+    if is_archive_of(archive, blocks) {
+      result.faults.is_empty() and are_frames_of(result.frames, blocks)
+    }
+  }
+
   var frames = List<Frame>(), faults = List<Fault>(), offset: Size = 0
 
   // Damage may have taken any frames, so any may come after it.
@@ -80,6 +145,27 @@ pub fn scan(archive: [u8]) -> Scan {
         and offset == (frames.last()?.end else 0)
         and are_adjacent(frames)
         and are_in_order(frames)
+    }
+
+    invariant every frame in frames { is_whole(archive, frame) }
+    invariant every blocks: List<List<u8>> {
+      if is_archive_of(archive, blocks) {
+        faults.is_empty()
+          and frames.size <= blocks.size
+          and offset == first_frames(blocks, frames.size).size
+          and every index, frame in frames { is_frame_of(frame, blocks, index) }
+      }
+    }
+
+    prove every blocks: List<List<u8>> {
+      if is_archive_of(archive, blocks) {
+        frames.size < blocks.size
+          and frame_at(archive, offset) is some(next)
+          and is_frame_of(next, blocks, frames.size)
+          and next.end == first_frames(blocks, frames.size + 1).size
+      }
+    } by {
+      next_frame_reads_back(archive, blocks, frames.size)
     }
 
     frame = frame_at(archive, offset) else {
@@ -119,6 +205,19 @@ fn Frame.may_follow(self, previous: read Frame?) -> Bool {
   @number == 1
 }
 
+spec fn is_whole(archive: [u8], frame: Frame) -> Bool {
+  block_end = frame.end - 4
+  frame.offset < block_end - frame.block.size
+    and frame.end <= archive.size
+    and frame.block == archive[block_end - frame.block.size..block_end]
+    and archive[block_end..frame.end]
+      == four_bytes(crc.crc32_of(0, archive[frame.offset..block_end]))
+}
+
+pub spec fn are_frames_of(frames: [Frame], blocks: [List<u8>]) -> Bool {
+  frames.size == blocks.size and every index, frame in frames { frame.block == blocks[index] }
+}
+
 spec fn are_adjacent(frames: [Frame]) -> Bool {
   every index, frame in frames {
     frame.offset == if index == 0 { 0 } else { frames[index - 1].end }
@@ -126,16 +225,6 @@ spec fn are_adjacent(frames: [Frame]) -> Bool {
 }
 
 spec fn are_siblings(a: Frame, b: Frame) -> Bool { a.id == b.id and a.count == b.count }
-
-spec fn are_in_order(frames: [Frame]) -> Bool {
-  every index, frame in frames {
-    if index == 0 or frames[index - 1].number == frames[index - 1].count {
-      frame.number == 1
-    } else {
-      frame.number == frames[index - 1].number + 1 and are_siblings(frame, frames[index - 1])
-    }
-  }
-}
 
 // Whether a frame that says it's number 2 of 3 has number 1 of 3 before it, and 3 of 3 after it.
 spec fn has_siblings(frames: [Frame], index: Int) -> Bool {
@@ -149,44 +238,10 @@ spec fn has_siblings(frames: [Frame], index: Int) -> Bool {
     }
 }
 
-proof fn order_leaves_none_out(frames: [Frame]) {
-  require are_in_order(frames)
-  require frames.last() is some(last) and last.number == last.count
-  claim every index in 0..frames.size { has_siblings(frames, index) }
-
-  prove every index in 0..frames.size { has_siblings(frames, index) } by {
-    has_earlier_siblings(frames, index)
-    has_later_siblings(frames, index)
-  }
-}
-
-proof fn has_earlier_siblings(frames: [Frame], index: Int) {
-  require are_in_order(frames), 0 <= index < frames.size
-  claim 1 <= frames[index].number <= index + 1
-  claim every other in index + 1 - frames[index].number..=index {
-    frames[other].number == frames[index].number + other - index
-      and are_siblings(frames[other], frames[index])
-  }
-
-  if index > 0 { has_earlier_siblings(frames, index - 1) }
-}
-
-proof fn has_later_siblings(frames: [Frame], index: Int) {
-  require are_in_order(frames), 0 <= index < frames.size
-  require frames.last() is some(last) and last.number == last.count
-  decreases frames.size - index
-  claim 0 <= frames[index].count - frames[index].number < frames.size - index
-  claim every other in index..=index + frames[index].count - frames[index].number {
-    frames[other].number == frames[index].number + other - index
-      and are_siblings(frames[other], frames[index])
-  }
-
-  if index + 1 < frames.size { has_later_siblings(frames, index + 1) }
-}
-
 // Returns none unless a whole frame starts there, and matches its checksum.
 fn frame_at(archive: [u8], offset: Size) -> Frame? {
   require offset <= archive.size
+  claim if result is some(frame) { frame.offset == offset and is_whole(archive, frame) }
 
   var at = offset + magic.size, id: u32? = none
   if archive[offset..].starts_with(magic) {
