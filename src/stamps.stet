@@ -2,6 +2,8 @@
 //
 // A time is kept as the wall clock showed it, since that's what a daily habit follows. Its zone is
 // only part of how it was written.
+part proofs/stamps
+
 import time
 
 pub const millis_per_day = 86_400_000
@@ -34,6 +36,11 @@ pub fn Style.precision(self) -> Int { nanos_by_places[@places] }
 
 // Returns the time that the line starts with and the rest of the line, or none if there's no time.
 pub fn parse(line: [u8]) -> (Stamp, [u8])? {
+  // Writing the time, and then the rest, gives the same line.
+  claim if result is some((stamp, rest)) {
+    text_of(stamp.millis, stamp.nanos, stamp.style) + rest == line
+  }
+
   if line.size < date_and_time_size { return none }
   separator = line[10]
   if separator is not ('T' | ' ') { return none }
@@ -52,19 +59,35 @@ pub fn parse(line: [u8]) -> (Stamp, [u8])? {
     style: Style { separator, places, zone, zone_size },
   }
 
+  proof time.epoch_day_round_trip(date)
+  proof date_is_its_digits(line[..10], date)
+  proof clock_is_its_digits(line[11..date_and_time_size], clock)
+  prove stamp.millis / millis_per_day + first_day == date.day_number()
+  prove stamp.millis % millis_per_day / 1000 == (clock.hour * 60 + clock.minute) * 60 + clock.second
+  prove stamp.millis % 1000 * 1_000_000 + stamp.nanos == fraction
+  prove zone[..zone_size] == after_fraction[..zone_size]
   (stamp, after_fraction[zone_size..])
 }
 
 // Returns the number of decimal places, their value in nanoseconds, and the text after them.
 fn parse_fraction(text: [u8]) -> (Places, Int, [u8]) {
+  claim 0 <= result.1 < 1_000_000_000 and fraction_text(result.1, result.0) + result.2 == text
+
   digits = text.strip_prefix(".") else return (0, 0, text)
   var places = 0, value = 0
   while places < 9 and places < digits.size and digits[places].is_digit() {
+    invariant 0 <= places <= min(9, digits.size)
+      and 0 <= value < 10.power(places)
+      and digits_of(value, places) == digits[..places]
+
     value = value * 10 + Int(digits[places] - '0')
     places += 1
   }
 
   if places == 0 { return (0, 0, text) }
+  proof zeros_follow_digits(value, places, 9 - places)
+  prove nanos_by_places[places] == 10.power(9 - places) by { cases places }
+  prove value * nanos_by_places[places] < 1_000_000_000 by { cases places }
   (places, value * nanos_by_places[places], digits[places..])
 }
 
@@ -77,7 +100,45 @@ fn measure_zone(text: [u8]) -> ZoneSize {
   }
 }
 
+// A time as it's written, for proofs.
+pub spec fn text_of(millis: Int, nanos: Int, style: Style) -> [u8] {
+  date_text(time.date_of_epoch_day(millis / millis_per_day + first_day))
+    + [style.separator]
+    + clock_text(millis % millis_per_day / 1000)
+    + fraction_text(millis % 1000 * 1_000_000 + nanos, style.places)
+    + style.zone[..style.zone_size]
+}
+
+spec fn date_text(date: time.Date) -> [u8] {
+  digits_of(date.year, 4) + ['-'] + digits_of(date.month, 2) + ['-'] + digits_of(date.day, 2)
+}
+
+spec fn clock_text(second: Int) -> [u8] {
+  digits_of(second / 3600, 2)
+    + [':']
+    + digits_of(second / 60 % 60, 2)
+    + [':']
+    + digits_of(second % 60, 2)
+}
+
+spec fn fraction_text(nanos: Int, places: Places) -> [u8] {
+  if places == 0 { [] } else { ['.'] + digits_of(nanos, 9)[..places] }
+}
+
+// The last `count` digits of a number.
+spec fn digits_of(number: Int, count: Int) -> [u8] {
+  claim result.size == max(count, 0)
+
+  if count <= 0 {
+    []
+  } else {
+    digits_of(number / 10, count - 1) + [u8(number.floor_mod(10) + 48)]
+  }
+}
+
 pub fn Stamp.write(self, edit out: List<u8>) {
+  claim out == old out + text_of(@millis, @nanos, @style)
+
   date = time.Date.from_day_number(@millis / millis_per_day + first_day)
   second = @millis % millis_per_day / 1000
   var text = [u8(0); date_and_time_size]
@@ -89,6 +150,7 @@ pub fn Stamp.write(self, edit out: List<u8>) {
   store_digits(edit text[11..13], second / 3600)
   store_digits(edit text[14..16], second / 60 % 60)
   store_digits(edit text[17..], second % 60)
+  prove text[..10] == date_text(date) and text[11..] == clock_text(second)
   out.extend(text)
 
   if @style.places > 0 {
@@ -102,8 +164,12 @@ pub fn Stamp.write(self, edit out: List<u8>) {
 }
 
 inline fn store_digits(edit digits: [u8], number: Size) {
+  claim digits == digits_of(number, digits.size)
+
   var left = number
-  for edit digit in reverse digits {
+  for at, edit digit in reverse digits {
+    invariant left >= 0 and digits_of(left, at) + digits[at..] == digits_of(number, digits.size)
+
     digit = u8(left % 10) + '0'
     left /= 10
   }
