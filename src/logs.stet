@@ -1,4 +1,6 @@
 // Turns the text of a log into numbered events, and back into the same bytes.
+part proofs/logs
+
 import ./stamps { Stamp, Style }
 
 // A time or a delay, in units of the log's tick.
@@ -35,13 +37,54 @@ pub data Wording {
 
 pub data Log { wording: Wording, events: List<Event> }
 
+// Whether each event has a spelling, and all their numbers are in range.
+pub spec fn Log.is_valid(self) -> Bool {
+  @wording.is_valid()
+    and @events.size == @wording.spellings.size
+    and every event in @events { event.fits(@wording.tick, @wording.kinds.size) }
+}
+
+pub spec fn Wording.is_valid(self) -> Bool {
+  every spelling in @spellings {
+    spelling.style < @styles.size and spelling.nanos_past_tick < @tick.nanos()
+  }
+}
+
+pub spec fn Event.fits(self, tick: Tick, kind_count: Int) -> Bool {
+  @kind < kind_count and @time <= tick.latest_time()
+}
+
+// The text of the first `count` lines, for proofs.
+pub spec fn Log.lines(self, count: Int) -> [u8] {
+  if count <= 0 { [] } else { @lines(count - 1) + @line(count - 1) }
+}
+
+pub spec fn Log.line(self, index: Int) -> [u8] {
+  event = @events.get(index) else return []
+  spelling = @wording.spellings.get(index) else return []
+  kind = @wording.kinds.get(event.kind) else return []
+  some(some(style)) = @wording.styles.get(spelling.style) else return kind
+  millis = event.time * @wording.tick.millis + spelling.nanos_past_tick / 1_000_000
+  stamps.text_of(millis, spelling.nanos_past_tick % 1_000_000, style) + kind
+}
+
 data Line { millis: stamps.Millis?, nanos: stamps.Nanos, style: u32, kind: Kind }
 
 // Accepts any bytes. A line with no time, such as a heading, counts as an event at the time of the
 // line before it.
 pub fn parse(text: [u8]) -> Log {
+  // There's an event for each line, and writing them gives the text again.
+  claim result.is_valid() and result.events.size == text.split_inclusive('\n').size
+  claim result.lines(result.events.size) == text
+
+  spec parts = text.split_inclusive('\n')
   var kinds = Map<List<u8>, Kind>(), styles = Map<Style?, u32>(), lines = List<Line>()
-  for line in text.split_inclusive('\n') {
+  for index, line in text.split_inclusive('\n') {
+    invariant lines.size == index
+    invariant every at, entry in kinds.entry_list() { entry.value == at }
+    invariant every at, entry in styles.entry_list() { entry.value == at }
+    invariant every at in 0..index { lines[at].spells(parts[at], kinds.keys(), styles.keys()) }
+
     var stamp: Stamp? = none, rest = line
     if stamps.parse(line) is some((found, after)) { (stamp, rest) = (found, after) }
     lines.push(Line {
@@ -54,8 +97,12 @@ pub fn parse(text: [u8]) -> Log {
 
   tick = choose_tick(lines)
   sorted_kinds = renumber_by_frequency(edit lines, kinds.keys())
+  prove every at in 0..lines.size { lines[at].spells(parts[at], sorted_kinds, styles.keys()) }
   var events = List<Event>(), spellings = List<Spelling>(), time: Ticks = 0
-  for line in lines {
+  for index, line in lines {
+    invariant events.size == index and spellings.size == index and time <= tick.latest_time()
+    invariant every at in 0..index { lines[at].is_split_into(events[at], spellings[at], tick) }
+
     var nanos_past_tick = 0
     if line.millis is some(millis) {
       time = millis / tick.millis
@@ -64,9 +111,18 @@ pub fn parse(text: [u8]) -> Log {
 
     events.push(Event { time, kind: line.kind })
     spellings.push(Spelling { style: line.style, nanos_past_tick })
+    prove line.is_split_into(events[index], spellings[index], tick) by { cases tick }
   }
 
-  Log { wording: Wording { tick, kinds: sorted_kinds, styles: styles.keys(), spellings }, events }
+  log = Log {
+    wording: Wording { tick, kinds: sorted_kinds, styles: styles.keys(), spellings },
+    events,
+  }
+
+  prove every at in 0..parts.size { log.line(at) == parts[at] }
+  prove every count in 0..=parts.size { log.lines(count) == parts[..count].flat_map(part => part) }
+  proof lines_make_up(text)
+  log
 }
 
 // Returns the longest tick that most times are a multiple of, so that a few finer times don't make
@@ -82,13 +138,33 @@ fn choose_tick(lines: [Line]) -> Tick {
 
 // Returns the kinds in their new order.
 fn renumber_by_frequency(edit lines: [Line], kinds: [List<u8>]) -> List<List<u8>> {
+  // Each line has the same kind under its new number, and nothing else changes.
+  claim every at, line in lines {
+    line == Line { ..(old lines)[at], kind: line.kind }
+      and line.kind < result.size
+      and kinds.get((old lines)[at].kind) == result[line.kind]
+  }
+
   var counts = List.filled(kinds.size, 0)
   for line in lines { counts[line.kind] += 1 }
 
   var order = List.filled_by(kinds.size, kind => kind)
   order.sort_by_int(kind => -counts[kind])
   var new_numbers = List.filled(kinds.size, Kind(0))
-  for number, kind in order { new_numbers[kind] = Kind(number) }
+  prove every kind in 0..kinds.size { order.has(kind) }
+  for number, kind in order {
+    invariant new_numbers.size == kinds.size
+    invariant every done in order[..number] {
+      new_numbers[done] < order.size and order[new_numbers[done]] == done
+    }
+
+    new_numbers[kind] = Kind(number)
+  }
+
+  prove every kind in 0..kinds.size {
+    new_numbers[kind] < order.size and order[new_numbers[kind]] == kind
+  }
+
   for edit line in lines { line.kind = new_numbers[line.kind] }
   order.map(kind => kinds[kind])
 }
@@ -98,6 +174,8 @@ pub fn Log.untimed_lines(self) -> Size {
 }
 
 pub fn Log.write_line(self, index: Int, edit out: List<u8>) {
+  claim out == old out + @line(index)
+
   event = @events[index]
   spelling = @wording.spellings[index]
   if @wording.styles[spelling.style] is some(style) {
