@@ -72,6 +72,18 @@ fn put_frame(edit archive: List<u8>, id: u32, number: Size, count: Size, block: 
   archive.put_le32(crc.crc32(0, frame))
 }
 
+// A smaller block makes a smaller archive, so a rule that pays in its block pays in the archive.
+pub proof fn grows_with_a_block(blocks: [List<u8>], index: Int, larger: List<u8>) {
+  require 0 <= index < blocks.size, larger.size > blocks[index].size
+  claim join(blocks.with_item_at(index, larger)).size > join(blocks).size
+
+  longer_number(blocks[index].size, larger.size)
+  prove every count in 0..=blocks.size {
+    first_frames(blocks.with_item_at(index, larger), count).size - first_frames(blocks, count).size
+      >= Int(count > index)
+  }
+}
+
 // The format, for proofs. It's kept apart from the code that writes and reads it.
 pub spec fn is_archive_of(archive: [u8], blocks: [List<u8>]) -> Bool {
   blocks.size > 0 and archive == first_frames(blocks, blocks.size)

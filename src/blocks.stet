@@ -19,6 +19,17 @@ pub data Packed { block: List<u8>, lines: Size, untimed_lines: Size }
 pub fn pack(text: [u8]) -> Packed {
   claim gives_back(result.block, text)
 
+  // The block would be larger without any one of the rules that are read from it, and no smaller
+  // without them all.
+  claim decode(result.block) returns saved and result.block == encode(saved.log, saved.rules)
+  claim decode(result.block) returns saved
+    and if encode(saved.log, []) returns without { without.size >= result.block.size }
+  claim decode(result.block) returns saved and every index in 0..saved.rules.size {
+    if encode(saved.log, saved.rules[..index] + saved.rules[index + 1..]) returns without {
+      without.size > result.block.size
+    }
+  }
+
   log = logs.parse(text)
   household = Household.of(log.wording)
   untimed_lines = log.untimed_lines()
@@ -27,16 +38,31 @@ pub fn pack(text: [u8]) -> Packed {
   is_log = untimed_lines * 2 <= log.events.size
   proposed = if is_log { mining.propose(household, log.events) } else { [] }
   kept = pruning.keep_what_pays(household, proposed, log.events)
+  block = encode(log, kept)
+
+  // The log may be deleted once it's packed, so a slip has to be found now.
+  if not gives_back(block, text) { panic("a block didn't unpack to the text that was packed") }
+  if not holds(block, log, kept) { panic("a block doesn't hold the rules that were judged") }
+  Packed { block, lines: log.events.size, untimed_lines }
+}
+
+fn encode(log: Log, kept: [Rule]) -> List<u8> {
+  claim result
+    == leb128.encoding(wordings.encode(log.wording).size)
+      + wordings.encode(log.wording)
+      + timelines.encode(Household.of(log.wording), kept, log.events)
 
   wording = wordings.encode(log.wording)
   var block = List<u8>()
   leb128.put(edit block, u64(wording.size))
   block.extend(wording)
-  block.extend(timelines.encode(household, kept, log.events))
+  block.extend(timelines.encode(Household.of(log.wording), kept, log.events))
+  block
+}
 
-  // The log may be deleted once it's packed, so a slip has to be found now.
-  if not gives_back(block, text) { panic("a block didn't unpack to the text that was packed") }
-  Packed { block, lines: log.events.size, untimed_lines }
+fn holds(block: [u8], log: Log, kept: [Rule]) -> Bool {
+  saved = decode(block) catch _ { return false }
+  saved.log == log and saved.rules == kept
 }
 
 fn gives_back(block: [u8], text: [u8]) -> Bool {

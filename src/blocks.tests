@@ -31,6 +31,17 @@ test "an archive from the first version still unpacks" {
   expect text.size == 314_968 and crc.crc32(0, text) == 0xec63ad70
 }
 
+test "the checks on a packed block refuse other text, other events and other rules" {
+  text = "2027-01-08T17:04:05 a\n2027-01-08T17:06:05 b\n"
+  (log, timer) =
+    (logs.parse(text), Rule { trigger: :after(0), effect: 1, earliest: 120, spread: 0 })
+  block = encode(log, [timer])
+  expect gives_back(block, text) and holds(block, log, [timer])
+  expect not gives_back(block, text.replace("06", "07")) and not gives_back(block[1..], text)
+  expect not holds(block, log, []) and not holds(block[1..], log, [timer])
+  expect not holds(block, logs.parse(text.replace("06", "07")), [timer])
+}
+
 fn sample_block(days: Size) -> List<u8> {
   pack(List.filled_by(days, day => samples.day_of_log(day)).flatten()).block
 }

@@ -107,3 +107,10 @@ proof fn frame_reads_back(
   prove archive.le32(at_block + block.size)
     == crc.crc32_of(0, checked_bytes(id, number, count, block))
 }
+
+proof fn longer_number(small: Int, large: Int) {
+  require 0 <= small <= large
+  claim leb128.encoding(small).size <= leb128.encoding(large).size
+
+  if small >= 128 { longer_number(small / 128, large / 128) }
+}
