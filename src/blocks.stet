@@ -14,10 +14,10 @@ import ./wordings
 // That's long enough to learn a household's ways, and short enough to follow them as they change.
 pub const full_size = 4 << 20
 
-pub data Packed { block: List<u8>, lines: Size, untimed_lines: Size }
+pub data Packed { block: List<u8>, text_size: Size, lines: Size, untimed_lines: Size }
 
 pub fn pack(text: [u8]) -> Packed {
-  claim gives_back(result.block, text)
+  claim gives_back(result.block, text) and result.text_size == text.size
 
   // The block would be larger without any one of the rules that are read from it, and no smaller
   // without them all.
@@ -43,7 +43,7 @@ pub fn pack(text: [u8]) -> Packed {
   // The log may be deleted once it's packed, so a slip has to be found now.
   if not gives_back(block, text) { panic("a block didn't unpack to the text that was packed") }
   if not holds(block, log, kept) { panic("a block doesn't hold the rules that were judged") }
-  Packed { block, lines: log.events.size, untimed_lines }
+  Packed { block, text_size: text.size, lines: log.events.size, untimed_lines }
 }
 
 fn encode(log: Log, kept: [Rule]) -> List<u8> {

@@ -55,9 +55,14 @@ data Total {
   untimed_lines: Size = 0,
 }
 
-fn Total.add(edit self, packed: blocks.Packed, text_size: Size) {
+// Adds the block that was packed from the text at this offset in the log.
+fn Total.add(edit self, packed: blocks.Packed, offset: Size) {
+  // Blocks are packed on several cores, and this shows that none was skipped or overtaken.
+  require offset == @text_size
+  claim @blocks == old @blocks + [packed.block] and @text_size == offset + packed.text_size
+
   @blocks.push(packed.block)
-  @text_size += text_size
+  @text_size += packed.text_size
   @lines += packed.lines
   @untimed_lines += packed.untimed_lines
 }
@@ -65,15 +70,16 @@ fn Total.add(edit self, packed: blocks.Packed, text_size: Size) {
 fn pack(log: Path?, archive_path: Path) {
   if io.exists(archive_path) { fail Refusal.archive_exists }
 
-  var total = cores.fold_stream(
+  var (total, input) = cores.fold_stream(
     io.reader_or_stdin(log),
     (edit reader) => read_block(edit reader),
     :in_order,
     Total {},
-    (take text) => (blocks.pack(text), text.size),
+    (take piece) => (blocks.pack(piece.text), piece.offset),
     (edit sum, take next) => sum.add(next.0, next.1),
-  ).0
+  )
 
+  if total.text_size != input.position() { panic("the end of the log wasn't packed") }
   if total.blocks.is_empty() { total.add(blocks.pack([]), 0) }
   archive = archives.join(total.blocks)
   io.save_new(archive_path, archive)
@@ -87,20 +93,74 @@ fn pack(log: Path?, archive_path: Path) {
   }
 }
 
+data Piece { offset: Size, text: List<u8> }
+
 // Returns the text of the next block, or none at the end of the log.
-fn read_block(edit reader: io.Reader) -> List<u8>? {
+fn read_block(edit reader: io.Reader) -> Piece? {
+  claim never uses files except [files.read]
+  claim reader.name == old reader.name and reader.end == old reader.end
+
+  // Each piece starts where the last one ended, and there's another until the log's last byte.
+  // A piece is full and ends with a whole line, unless the log ends there.
+  claim every log: List<u8> {
+    start = (old reader).position()
+    if succeeds
+        and io.holds(reader.name, log)
+        and reader.end == system.no_limit
+        and start <= log.size {
+      start <= reader.position() <= log.size and match result {
+        some(Piece { offset, text }) => offset == start
+          and text.size > 0
+          and text == log[start..reader.position()]
+          and (reader.position() == log.size
+            or (text.size >= blocks.full_size and text.ends_with("\n")))
+        none => start == log.size
+      }
+    }
+  }
+
+  // No line starts after the piece is full, as `blocks.unpack` would refuse that.
+  claim if succeeds and result is some(Piece { text, .. }) and text.size > blocks.full_size {
+    not text[blocks.full_size - 1..text.size - 1].has('\n')
+  }
+
+  offset = reader.position()
   var searched = blocks.full_size - 1
   while reader.fill(searched + 1) > searched {
+    invariant reader.name == old reader.name
+      and reader.end == old reader.end
+      and reader.position() == (old reader).position()
+    invariant searched == blocks.full_size - 1
+      or (blocks.full_size <= searched <= reader.buffered().size
+        and not reader.buffered()[blocks.full_size - 1..searched].has('\n'))
+
     searched += reader.buffered()[searched..].find_or_end('\n')
     if searched < reader.buffered().size { break }
   }
 
   text = copy reader.buffered().first_items(searched + 1)
   reader.skip(text.size)
-  if text.is_empty() { none } else { text }
+  if text.is_empty() { none } else { Piece { offset, text } }
 }
 
 fn unpack(archive_path: Path, out: Path?, salvage: Bool) {
+  // It only succeeds on an archive with no faults, even with `salvage`.
+  claim if succeeds {
+    any io.read(path, _) returned archive {
+      path == archive_path and archives.scan(archive).faults.is_empty()
+    }
+  }
+
+  // What's unpacked is all the whole frames. Without `salvage`, a fault means that nothing is.
+  claim never uses Stdout except [convert_blocks]
+  claim never uses files except [files.read, convert_blocks]
+  claim before convert_blocks(frames, _, _) {
+    any io.read(_, _) returned archive {
+      frames == archives.scan(archive).frames
+        and (salvage or archives.scan(archive).faults.is_empty())
+    }
+  }
+
   if out is some(path) and io.is_same_file(path, archive_path) { fail Refusal.output_is_archive }
 
   archive = io.read(archive_path)

@@ -143,6 +143,14 @@ test "what's left of two joined archives isn't taken for one" with scenarios {
   })
 }
 
+test "blocks are written in order, however many batches they take" with scenarios {
+  with_tool(() => {
+    lines = List.filled_by(70, number => "{number}\n")
+    write_file("long.cel", archives.join(lines.map(line => blocks.pack(line).block)))
+    expect run_command("unpack long.cel") == CommandResult { stdout: lines.join("") }
+  })
+}
+
 test "pack says what it did, and how many lines had no time" with scenarios {
   with_tool(() => {
     printed = run_command("pack - new.cel", input: "time device value\n" + evening).stdout
