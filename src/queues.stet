@@ -10,17 +10,37 @@ pub fn Expectation.is_met_by(self, event: Event) -> Bool {
   event.kind == @effect and @opens <= event.time <= @closes
 }
 
-// The expectations are in the order that they close.
 pub type Queue { pub readonly pending: List<Expectation> = [] }
   claim @pending.size <= capacity
+  // They're in the order that they close, and no rule has two.
+  claim every later in 0..@pending.size {
+    every earlier in 0..later {
+      @pending[earlier].closes <= @pending[later].closes
+        and @pending[earlier].rule != @pending[later].rule
+    }
+  }
 
 pub fn Queue.new() -> Queue { Queue {} }
 
 // Adds an expectation in place of any that its rule already has, as a timer starts again with each
 // motion. If there's no room, the one that closes last is forgotten, which may be the new one.
 pub fn Queue.add(edit self, expectation: Expectation) {
-  claim every each in @pending { each == expectation or (old @pending).has(each) }
-  claim if old @pending.size < capacity { @pending.has(expectation) }
+  spec is_renewal = (old @pending).any(each => each.rule == expectation.rule)
+  spec has_room = is_renewal or old @pending.size < capacity
+  claim @pending.size == old @pending.size + Int(has_room and not is_renewal)
+  claim every each in @pending {
+    each == expectation or ((old @pending).has(each) and each.rule != expectation.rule)
+  }
+
+  // If there's room, nothing is forgotten. Otherwise, nothing that's kept closes later than what's
+  // forgotten.
+  claim @pending.has(expectation) or (not has_room and @closes_by(expectation.closes))
+  claim every each in old @pending {
+    each.rule == expectation.rule
+      or @pending.has(each)
+      or (not has_room and @closes_by(each.closes))
+  }
+
   claim never panics
 
   if @pending.find_where(each => each.rule == expectation.rule) is some(stale) {
@@ -33,10 +53,17 @@ pub fn Queue.add(edit self, expectation: Expectation) {
   @pending.insert(place, expectation)
 }
 
+spec fn Queue.closes_by(self, time: Int) -> Bool {
+  every each in @pending { each.closes <= time }
+}
+
 // Forgets the expectations that an event has ended: those that were for its kind, whether or not
 // it came on time, and those that it came too late for.
 pub fn Queue.settle(edit self, event: Event) {
-  claim every each in @pending { each.closes >= event.time and (old @pending).has(each) }
+  claim every each in @pending {
+    each.closes >= event.time and each.effect != event.kind and (old @pending).has(each)
+  }
+
   claim every each in old @pending { is_ended(each, event) or @pending.has(each) }
   claim never panics
 
