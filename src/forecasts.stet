@@ -1,11 +1,12 @@
-// Keeps track of what the rules expect next, and names an event as one of those expectations.
+// Names an event as one of the pending expectations.
 //
 // The pairings are asked about in the order that they close, and then the habits: "is it this
 // one?". A yes is followed by where in its window the event came. Each answer has odds of its own
 // for the rule's situation, so a no for something that isn't due yet costs next to nothing.
 import ./logs { Event, Kind }
 import ./odds { Odds }
-import ./queues { Expectation, Queue }
+import ./outlooks { Outlook }
+import ./queues { Expectation }
 import ./range_coder { Coder, Damaged }
 import ./rules { Rule }
 import ./surprises { Surprises }
@@ -20,7 +21,6 @@ const habits_ahead = 3
 const window_depth = 6
 
 type RuleState {
-  rule: Rule,
   outcomes: u8 = 0,  // a bit for each recent expectation that was met, with the latest lowest
   comes_true: [Odds; situations] = [Odds(); situations],
   is_next: [[Odds; waits]; situations] = [[Odds(); waits]; situations],
@@ -29,12 +29,9 @@ type RuleState {
 }
 
 pub type Forecast {
-  day: Int,  // in ticks
+  pub readonly outlook: Outlook,
   states: List<RuleState>,
-  rules_by_cause: List<List<Size>>,
   newest_rule_by_effect: List<Size>,
-  queue: Queue = Queue(),   // what the pairings expect
-  agenda: Queue = Queue(),  // the next turn of each habit
 }
 
 pub type Naming =
@@ -43,40 +40,39 @@ pub type Naming =
   // it.
   | surprise(deadline: Int)
 
-pub fn Forecast.new(rules: [Rule], kind_count: Size, day: Int) -> Forecast {
-  var rules_by_cause = List.filled(kind_count, List<Size>())
-  for index, rule in rules {
-    if rule.trigger is :after(cause) { rules_by_cause[cause].push(index) }
-  }
-
-  var forecast = Forecast {
-    day,
-    states: rules.map(rule => RuleState { rule }),
-    rules_by_cause,
+pub fn Forecast.new(rules: [Rule], kind_count: Size, day: logs.TicksPerDay) -> Forecast {
+  Forecast {
+    outlook: Outlook(rules, kind_count, day),
+    states: List.filled(rules.size, RuleState {}),
     newest_rule_by_effect: List.filled(kind_count, 0),
   }
-
-  forecast.schedule_all_habits(0)
-  forecast
 }
 
 // Codes which expectation the event meets, and when, or else that it meets none.
 pub fn Forecast.name<C: Coder>(edit self, edit coder: C, past: Surprises, event: Event) -> Naming {
   // Whatever a decoder reads, an expected event is one that was pending, and is inside its window.
   claim if succeeds and result is :expected(_, kind, time) {
-    (any each in old @queue.pending { allows(each, kind, time) })
-      or (any each in old @agenda.pending { allows(each, kind, time) })
+    (any each in old @outlook.queue.pending { allows(each, kind, time) })
+      or (any each in old @outlook.agenda.pending { allows(each, kind, time) })
   }
 
+  // So the rule that it's named by does expect it, after the events so far.
+  claim if succeeds and result is :expected(index, kind, time) {
+    @outlook.rules.get(index) is some(rule)
+      and outlooks.expects(rule, @outlook.day, @outlook.seen, kind, time)
+  }
+
+  claim identical(@outlook, old @outlook)
+
   var deadline = Int.max_value()
-  for index in 0..@queue.pending.size {
-    if @ask(edit coder, past, @queue.pending[index], event, edit deadline) is some(naming) {
+  for index in 0..@outlook.queue.pending.size {
+    if @ask(edit coder, past, @outlook.queue.pending[index], event, edit deadline) is some(naming) {
       return naming
     }
   }
 
-  for index in 0..@agenda.pending.size {
-    habit = @agenda.pending[index]
+  for index in 0..@outlook.agenda.pending.size {
+    habit = @outlook.agenda.pending[index]
     if index >= habits_ahead and habit.opens > past.last.time { continue }
     if @ask(edit coder, past, habit, event, edit deadline) is some(naming) { return naming }
   }
@@ -104,6 +100,10 @@ inline fn Forecast.ask<C: Coder>(
   is_met = expectation.is_met_by(event) & (event.time >= now)
   if state.is_next[situation][wait].code_backed(edit broad, edit coder, is_met) {
     time = code_time(edit coder, edit state.halves, expectation, now, event.time)
+    proof if @outlook.queue.pending.has(expectation) or @outlook.agenda.pending.has(expectation) {
+      @outlook.pending_is_expected(expectation, time)
+    }
+
     return :expected(expectation.rule, expectation.effect, time)
   }
 
@@ -113,28 +113,23 @@ inline fn Forecast.ask<C: Coder>(
 
 // Has to be called with every event, before `past` has seen it.
 pub fn Forecast.observe(edit self, past: Surprises, event: Event) {
-  for index in 0..@queue.pending.size {
-    expectation = @queue.pending[index]
+  claim @outlook.seen == old @outlook.seen + [event]
+  claim @outlook.rules == old @outlook.rules and @outlook.day == old @outlook.day
+
+  for index in 0..@outlook.queue.pending.size {
+    expectation = @outlook.queue.pending[index]
     if queues.is_ended(expectation, event) { @learn_outcome(past, expectation, event) }
   }
 
-  @queue.settle(event)
-  for index in 0..@rules_by_cause[event.kind].size {
-    rule = @rules_by_cause[event.kind][index]
-    @queue.add(@expectation_from(rule, event.time))
-    @newest_rule_by_effect[@states[rule].rule.effect] = rule
+  @outlook.observe(event)
+  for rule in @outlook.rules_by_cause[event.kind] {
+    @newest_rule_by_effect[@outlook.rules[rule].effect] = rule
   }
 
   // The clock was reset, or the last time was wrong.
-  if event.time < past.last.time - @day { @schedule_all_habits(event.time) }
+  if event.time < past.last.time - @outlook.day { @outlook.restart_habits(event.time) }
 
-  // A habit isn't ended by its effect at another time of day.
-  while @agenda.pending.find_where(each => each.closes < event.time or each.is_met_by(event))
-      is some(index) {
-    habit = @agenda.pending[index]
-    @learn_outcome(past, habit, event)
-    @schedule_habit(habit.rule, max(event.time, habit.closes + 1))
-  }
+  while @outlook.end_turn(event) is some(turn) { @learn_outcome(past, turn, event) }
 }
 
 fn Forecast.learn_outcome(edit self, past: Surprises, expectation: Expectation, event: Event) {
@@ -142,26 +137,9 @@ fn Forecast.learn_outcome(edit self, past: Surprises, expectation: Expectation, 
   situation = @situation(past, expectation)
   edit state = @states[expectation.rule]
   state.comes_true[situation].learn(was_met)
-  if state.rule.trigger is :daily or not past.is_redundant(expectation.effect) {
+  if @outlook.rules[expectation.rule].trigger is :daily
+      or not past.is_redundant(expectation.effect) {
     state.outcomes = (state.outcomes <<% 1) | u8(was_met)
-  }
-}
-
-fn Forecast.expectation_from(self, index: Size, trigger_time: Int) -> Expectation {
-  rule = @states[index].rule
-  opens = trigger_time + rule.earliest
-  Expectation { rule: index, effect: rule.effect, opens, closes: opens + rule.spread }
-}
-
-// Schedules a habit's first turn that closes at or after the time.
-fn Forecast.schedule_habit(edit self, index: Size, time: Int) {
-  days = (time - @expectation_from(index, 0).closes).ceil_div(@day)
-  @agenda.add(@expectation_from(index, days * @day))
-}
-
-fn Forecast.schedule_all_habits(edit self, time: Int) {
-  for index in 0..@states.size {
-    if @states[index].rule.trigger is :daily { @schedule_habit(index, time) }
   }
 }
 
@@ -169,7 +147,7 @@ fn Forecast.schedule_all_habits(edit self, time: Int) {
 // that has two sensors goes off after the later of them, and an alarm rings as it did a week ago.
 inline fn Forecast.situation(self, past: Surprises, expectation: Expectation) -> Int {
   outcomes = Int(@states[expectation.rule].outcomes)
-  circumstance = match @states[expectation.rule].rule.trigger {
+  circumstance = match @outlook.rules[expectation.rule].trigger {
     :after(_) => Int(@newest_rule_by_effect[expectation.effect] == expectation.rule)
     :daily => (outcomes >> 6) & 1
   }

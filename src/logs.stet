@@ -20,7 +20,9 @@ pub table Tick | millis: Int {
   millisecond  | 1
 }
 
-pub fn Tick.per_day(self) -> Int { stamps.millis_per_day / @millis }
+pub type TicksPerDay = Int where 0 < it <= stamps.millis_per_day
+
+pub fn Tick.per_day(self) -> TicksPerDay { stamps.millis_per_day / @millis }
 pub fn Tick.nanos(self) -> Int { @millis * 1_000_000 }
 pub fn Tick.latest_time(self) -> Ticks { stamps.max_millis / @millis }
 

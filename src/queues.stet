@@ -53,6 +53,12 @@ pub fn Queue.add(edit self, expectation: Expectation) {
   @pending.insert(place, expectation)
 }
 
+pub spec fn Queue.is_full(self) -> Bool { @pending.size == capacity }
+
+pub spec fn Queue.has_rule(self, rule: Int) -> Bool {
+  any each in @pending { each.rule == rule }
+}
+
 spec fn Queue.closes_by(self, time: Int) -> Bool {
   every each in @pending { each.closes <= time }
 }

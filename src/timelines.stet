@@ -1,6 +1,7 @@
 // Stores a log's rules, and then names each of its events as expected or as a surprise.
 import ./forecasts { Forecast }
 import ./logs { Event, Tick, Ticks }
+import ./outlooks
 import ./range_coder { Coder, Damaged, Decoder, Encoder }
 import ./rules { Rule }
 import ./surprises { Surprises }
@@ -81,6 +82,15 @@ fn start<C: Coder>(edit coder: C, household: Household, known_rules: [Rule]) -> 
 // Returns the rule that expected the event, if any did, and the event. A decoder may pass any event
 // of the household, since it's ignored.
 fn Model.code<C: Coder>(edit self, edit coder: C, event: Event) -> (Size?, Event) {
+  // Expectations follow from just the events that were coded. If a rule is said to have expected
+  // this one, it did.
+  spec was = old @forecast.outlook
+  claim if succeeds { @forecast.outlook.seen == was.seen + [result.1] }
+  claim if succeeds and result is (some(index), coded) {
+    was.rules.get(index) is some(by)
+      and outlooks.expects(by, was.day, was.seen, coded.kind, coded.time)
+  }
+
   var rule: Size? = none
   (kind, time) = match @forecast.name(edit coder, @surprises, event) {
     :expected(by_rule, effect, when) => {
