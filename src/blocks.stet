@@ -70,18 +70,9 @@ fn gives_back(block: [u8], text: [u8]) -> Bool {
   unpacked == text
 }
 
-pub fn unpack(block: [u8]) -> List<u8> fails Damaged {
-  log = decode(block).log
-  var text = List<u8>()
-  for index in 0..log.events.size {
-    if text.size >= full_size { fail Damaged {} }
-    log.write_line(index, edit text)
-  }
+pub fn unpack(block: [u8]) -> List<u8> fails Damaged { decode(block).text }
 
-  text
-}
-
-pub data Contents { log: Log, rules: List<Rule>, wording_size: Size }
+pub data Contents { text: List<u8>, log: Log, rules: List<Rule>, wording_size: Size }
 
 pub fn decode(block: [u8]) -> Contents fails Damaged {
   var at = 0
@@ -92,9 +83,22 @@ pub fn decode(block: [u8]) -> Contents fails Damaged {
   wording = wordings.decode(block[at..timeline_start], full_size)
   timeline =
     timelines.decode(Household.of(wording), block[timeline_start..], wording.spellings.size)
-  Contents {
-    log: Log { wording, events: timeline.events },
-    rules: timeline.rules,
-    wording_size: Int(wording_size),
+  log = Log { wording, events: timeline.events }
+  Contents { text: text_of(log), log, rules: timeline.rules, wording_size: Int(wording_size) }
+}
+
+// A forged block of a few bytes could otherwise repeat a long line until memory ran out.
+fn text_of(log: Log) -> List<u8> fails Damaged {
+  // The text is the line of each event, in order, and nothing else.
+  claim if succeeds { result == log.lines(log.events.size) }
+
+  var text = List<u8>()
+  for index in 0..log.events.size {
+    invariant text == log.lines(index)
+
+    if text.size >= full_size { fail Damaged {} }
+    log.write_line(index, edit text)
   }
+
+  text
 }

@@ -1,6 +1,7 @@
 import crc
 import ./archives
 import ./generated
+import ./reports
 import ./samples
 
 test "any bytes come back the same" (text: List<u8>) { expect unpack(pack(text).block) == text }
@@ -8,6 +9,12 @@ test "any bytes come back the same" (text: List<u8>) { expect unpack(pack(text).
 test "any log comes back the same" (lines: List<generated.Line>) {
   text = generated.log_text(lines)
   expect unpack(pack(text).block) == text
+}
+
+fn unpack_and_explain(block: [u8]) {
+  _ = unpack(block) catch _ { [] }
+  contents = decode(block) catch _ { return }
+  _ = reports.summary(contents) + reports.trace(contents)
 }
 
 // An archive's checksum keeps such blocks out, unless someone has made one on purpose.
@@ -18,7 +25,7 @@ test "a changed block doesn't cause a panic" (
   var block = pack(generated.log_text(lines)).block
   for (position, byte) in changes {
     block[Int(position) % block.size] = byte
-    _ = unpack(block) catch _ { [] }
+    unpack_and_explain(block)
   }
 }
 
@@ -72,8 +79,63 @@ test "in the sample household, a light that its timer turns off costs under 2 bi
   }
 }
 
+// Pack would have ended it after five lines. Listing its events would take 100 GB.
+test "a forged block that holds far more than a block's text is refused" {
+  wording = logs.Wording {
+    tick: :second,
+    kinds: [List.filled(1_000_000, u8('a'))],
+    styles: [none],
+    spellings: List.filled(100_000, logs.Spelling { style: 0, nanos_past_tick: 0 }),
+  }
+
+  block = encode(Log { wording, events: List.filled(100_000, logs.Event { time: 0, kind: 0 }) }, [])
+  expect unpack(block) fails Damaged {}
+  expect decode(block) fails Damaged {}
+}
+
 test "a forged block with rules doesn't cause a panic" (position: u16, byte: u8) {
   var block = copy archives.scan(four_weeks).frames[0].block
   block[Int(position) % block.size] = byte
-  _ = unpack(block) catch _ { [] }
+  unpack_and_explain(block)
+}
+
+type SmallKind = u32 where it < 4
+type Delay = Int where 0 <= it < 2 * 1440
+data ForgedRule { cause: SmallKind?, effect: SmallKind, earliest: Delay, spread: Delay, copies: u8 }
+
+// Changed bytes seldom get past the decoder. These do, with rules that mining would never propose.
+test "a well-formed forged block is unpacked and explained" (
+  forged: List<ForgedRule>,
+  names: [List<u8>; 4],
+  steps: List<(generated.Jump, SmallKind)>,
+) {
+  var known = List<Rule>()
+  for ForgedRule { cause, effect, earliest, spread, copies } in forged {
+    trigger = if cause is some(kind) { rules.Trigger.after(kind) } else { :daily }
+    known.grow_by(1 + copies / 8, Rule { trigger, effect, earliest, spread })
+  }
+
+  known.truncate(rules.max_rules)
+  var events = List<logs.Event>(), time = 0
+  for (jump, kind) in steps {
+    moved = match jump {
+      :ahead(step) => time + step
+      :ahead_millis(step) => time + step
+      :back(step) => time - step
+      :to(millis) => millis / 60_000
+    }
+
+    time = moved.clamp(0, logs.Tick.minute.latest_time())
+    events.push(logs.Event { time, kind })
+  }
+
+  wording = logs.Wording {
+    ..logs.parse("2027-01-08T17:04:00\n".repeat(events.size)).wording,
+    kinds: names.map(name => name),
+  }
+
+  contents = decode(encode(Log { wording, events }, known))
+  expect contents.log.events == events and contents.rules == known
+  expect reports.trace(contents).lines().size == events.size
+  expect events.is_empty() or reports.summary(contents).lines().size == known.size + 4
 }

@@ -64,8 +64,9 @@ test "a damaged archive gives no events" with scenarios {
     expect read_file("other") == "2027-01-09 08:00:00,bell,ring\r\n"
 
     write_file("forged.cel", archives.join([[1, 2, 3]]))
-    expect run_command("unpack forged.cel")
-      == failure(1, "the block at byte 0 is damaged or missing")
+    expect run_command(
+      each("unpack forged.cel", "explain forged.cel", "explain forged.cel --events")
+    ) == failure(1, "the block at byte 0 is damaged or missing")
     expect run_command("unpack log") == failure(1, "this isn't an archive, or its start is damaged")
   })
 }

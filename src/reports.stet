@@ -10,7 +10,7 @@ import ./timelines { Cost, Household }
 
 // Lists the rules, with the bytes that each saves once it has been paid for.
 pub fn summary(contents: Contents) -> Text {
-  Contents { log, rules: kept, wording_size } = contents
+  Contents { log, rules: kept, wording_size, .. } = contents
   if log.events.is_empty() { return "no events\n" }
 
   household = Household.of(log.wording)

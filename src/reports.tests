@@ -2,7 +2,7 @@ const timer = Rule { trigger: :after(0), effect: 1, earliest: 2, spread: 0 }
 const chime = Rule { trigger: :daily, effect: 2, earliest: 1439, spread: 2 }
 
 fn contents_of(text: Str, kept: [Rule]) -> Contents {
-  Contents { log: logs.parse(text), rules: kept, wording_size: 60 }
+  Contents { text: copy text.bytes, log: logs.parse(text), rules: kept, wording_size: 60 }
 }
 
 const night = """
