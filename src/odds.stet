@@ -54,8 +54,18 @@ pub inline fn code_symbol<C: Coder>(
   depth: Int,
   symbol: Int,
 ) -> Size {
+  proved require 0 <= depth <= 8 and narrow.size >= 1 << depth and broad.size >= 1 << depth
+  claim never panics
+  claim if succeeds { result < 1 << depth }
+  claim if C.is_writer { succeeds and result == symbol.floor_mod(1 << depth) }
+
   var node = 1
   for bit in reverse 0..depth {
+    invariant 1 << (depth - bit) <= node < 2 << (depth - bit)
+    invariant if C.is_writer {
+      node == (1 << (depth - bit)) + (symbol.floor_mod(1 << depth) >> bit)
+    }
+
     is_set = narrow[node].code_backed(edit broad[node], edit coder, (symbol >> bit) & 1 == 1)
     node = 2 * node + Int(is_set)
   }
@@ -69,9 +79,15 @@ pub type Numbers { widths: [Odds; 64] = [Odds {}; 64] }
 pub fn Numbers.new() -> Numbers { Numbers {} }
 
 pub fn Numbers.code<C: Coder>(edit self, edit coder: C, number: Size) -> Size {
+  claim never panics
+  claim if C.is_writer and number < 1 << 56 { succeeds and result == number }
+
   true_width = u64(number).bit_width()
   var node = 1
   for bit in reverse 0..6 {
+    invariant 64 >> bit <= node < 128 >> bit
+    invariant if C.is_writer { node == (64 + true_width) >> bit }
+
     node = 2 * node + Int(@widths[node].code(edit coder, (true_width >> bit) & 1 == 1))
   }
 
@@ -82,7 +98,9 @@ pub fn Numbers.code<C: Coder>(edit self, edit coder: C, number: Size) -> Size {
 }
 
 pub fn Numbers.code_below<C: Coder>(edit self, edit coder: C, limit: Int, number: Size) -> Size {
+  claim never panics
   claim if succeeds { result < limit }
+  claim if C.is_writer and number < limit <= 1 << 56 { succeeds and result == number }
 
   coded = @code(edit coder, number)
   if coded >= limit { fail Damaged {} }

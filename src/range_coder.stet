@@ -12,6 +12,9 @@ pub type BitCount = Int where 0 <= it <= 56
 pub data Damaged {}
 
 pub trait Coder {
+  // For claims. A writer never fails, and a reader may give any value.
+  const is_writer: Bool
+
   answer(edit self, chance: Chance, value: Bool) -> Bool fails Damaged
 
   // Codes the low `count` bits of the value, as if all values were equally likely.
@@ -23,10 +26,13 @@ const min_range = u64(1) << 32
 const full_range = u64(0xffff_ffff_ffff_ffff)
 
 pub type Encoder { words: List<u32> = [], low: u64 = 0, range: u64 = full_range }
+  claim @range >= min_range
 
 pub fn Encoder.new() -> Encoder { Encoder {} }
 
 pub Encoder is Coder {
+  is_writer = true
+
   inline fn answer(edit self, chance: Chance, value: Bool) -> Bool {
     split = (@range >> 16) * u64(chance)
     @narrow(if value { 0 } else { split }, if value { split } else { @range - split })
@@ -34,6 +40,9 @@ pub Encoder is Coder {
   }
 
   fn bits(edit self, count: BitCount, value: Int) -> Size {
+    claim never panics
+    claim succeeds and result == value.floor_mod(1 << count)
+
     for done in 0..count by 16 {
       width = min(count - done, 16)
       step = @range >> width
@@ -45,8 +54,10 @@ pub Encoder is Coder {
 }
 
 inline fn Encoder.narrow(edit self, offset: u64, range: u64) {
+  proved require range > 0
+
   @low = @low +% offset
-  if @low < offset { @carry() }
+  if @low < offset { carry(edit @words) }
   @range = range
   if @range < min_range {
     @words.push(u32(@low >> 32))
@@ -55,8 +66,8 @@ inline fn Encoder.narrow(edit self, offset: u64, range: u64) {
   }
 }
 
-fn Encoder.carry(edit self) {
-  for edit word in reverse @words {
+fn carry(edit words: [u32]) {
+  for edit word in reverse words {
     word = word +% 1
     if word != 0 { return }
   }
@@ -74,12 +85,15 @@ pub fn Encoder.finish(self) -> List<u8> {
 
 // `offset` is how far the input is above the low end of the range.
 pub type Decoder { input: [u8], at: Size, offset: u64, range: u64 }
+  claim @range >= min_range
 
 pub fn Decoder.new(input: [u8]) -> Decoder {
   Decoder { input, at: 8, offset: input.be64(0) else fail Damaged {}, range: full_range }
 }
 
 pub Decoder is Coder {
+  is_writer = false
+
   inline fn answer(edit self, chance: Chance, _value: Bool) -> Bool fails Damaged {
     split = (@range >> 16) * u64(chance)
     value = @offset < split
@@ -88,14 +102,19 @@ pub Decoder is Coder {
   }
 
   fn bits(edit self, count: BitCount, _value: Int) -> Size fails Damaged {
+    claim never panics
+    claim if succeeds { result < 1 << count }
+
     var value = 0
     for done in 0..count by 16 {
+      invariant 0 <= value < 1 << min(done, count)
+
       width = min(count - done, 16)
       step = @range >> width
       digit = @offset / step
       if digit >> width != 0 { fail Damaged {} }
       @narrow(step * digit, step)
-      value |= Int(digit) << done
+      value += Int(digit) << done
     }
 
     value
@@ -103,15 +122,19 @@ pub Decoder is Coder {
 }
 
 inline fn Decoder.narrow(edit self, offset: u64, range: u64) {
+  proved require range > 0
+
   @offset -= offset
-  @range = range
-  if @range < min_range {
-    if @offset >= @range { fail Damaged {} }
-    word = @input.be32(@at) else fail Damaged {}
-    @at += 4
-    @offset = (@offset << 32) | u64(word)
-    @range <<= 32
+  if range >= min_range {
+    @range = range
+    return
   }
+
+  if @offset >= range { fail Damaged {} }
+  word = @input.be32(@at) else fail Damaged {}
+  @at += 4
+  @offset = (@offset << 32) | u64(word)
+  @range = range << 32
 }
 
 // Fails unless the input ends just where the Encoder finished.
