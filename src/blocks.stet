@@ -47,6 +47,7 @@ pub fn pack(text: [u8]) -> Packed {
 }
 
 fn encode(log: Log, kept: [Rule]) -> List<u8> {
+  proved require log.is_valid()
   claim result
     == leb128.encoding(wordings.encode(log.wording).size)
       + wordings.encode(log.wording)
@@ -74,7 +75,21 @@ pub fn unpack(block: [u8]) -> List<u8> fails Damaged { decode(block).text }
 
 pub data Contents { text: List<u8>, log: Log, rules: List<Rule>, wording_size: Size }
 
+pub spec fn Contents.is_valid(self) -> Bool {
+  @log.is_valid()
+    and @log.wording.kinds.size <= full_size
+    and @rules.size <= rules.max_rules
+    and every rule in @rules {
+      rule.fits(@log.wording.kinds.size, @log.wording.tick.per_day())
+    }
+}
+
 pub fn decode(block: [u8]) -> Contents fails Damaged {
+  claim never panics
+  claim if succeeds {
+    result.is_valid() and result.text == result.log.lines(result.log.events.size)
+  }
+
   var at = 0
   wording_size = leb128.read(block, edit at) else fail Damaged {}
   if wording_size > u64(block.size - at) { fail Damaged {} }
@@ -89,6 +104,9 @@ pub fn decode(block: [u8]) -> Contents fails Damaged {
 
 // A forged block of a few bytes could otherwise repeat a long line until memory ran out.
 fn text_of(log: Log) -> List<u8> fails Damaged {
+  proved require log.is_valid()
+  claim never panics
+
   // The text is the line of each event, in order, and nothing else.
   claim if succeeds { result == log.lines(log.events.size) }
 

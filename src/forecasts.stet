@@ -3,7 +3,7 @@
 // The pairings are asked about in the order that they close, and then the habits: "is it this
 // one?". A yes is followed by where in its window the event came. Each answer has odds of its own
 // for the rule's situation, so a no for something that isn't due yet costs next to nothing.
-import ./logs { Event, Kind }
+import ./logs { Event, Kind, Ticks }
 import ./odds { Odds }
 import ./outlooks { Outlook }
 import ./queues { Expectation }
@@ -33,6 +33,19 @@ pub type Forecast {
   states: List<RuleState>,
   newest_rule_by_effect: List<Size>,
 }
+  claim @states.size == @outlook.rules.size
+    and @newest_rule_by_effect.size == @outlook.rules_by_cause.size
+  claim every rule in @outlook.rules { rule.effect < @newest_rule_by_effect.size }
+
+// Whether it has seen the same household's events, up to the same time.
+pub spec fn Forecast.follows(self, past: Surprises) -> Bool {
+  past.kind_count() == @outlook.rules_by_cause.size and @outlook.is_open_at(past.last.time)
+}
+
+// Whether the numbers in an expectation are in range, at a time when it hasn't closed.
+spec fn is_open(expectation: Expectation, now: Ticks) -> Bool {
+  -(1 << 55) < expectation.opens <= expectation.closes < 1 << 55 and now <= expectation.closes
+}
 
 pub type Naming =
   | expected(rule: Size, kind: Kind, time: Int)
@@ -41,6 +54,11 @@ pub type Naming =
   | surprise(deadline: Int)
 
 pub fn Forecast.new(rules: [Rule], kind_count: Size, day: logs.TicksPerDay) -> Forecast {
+  proved require every rule in rules { rule.fits(kind_count, day) }
+  claim never panics
+  claim result.outlook.rules == rules and result.outlook.day == day and result.outlook.seen == []
+  claim result.outlook.rules_by_cause.size == kind_count and result.outlook.is_open_at(0)
+
   Forecast {
     outlook: Outlook(rules, kind_count, day),
     states: List.filled(rules.size, RuleState {}),
@@ -50,6 +68,10 @@ pub fn Forecast.new(rules: [Rule], kind_count: Size, day: logs.TicksPerDay) -> F
 
 // Codes which expectation the event meets, and when, or else that it meets none.
 pub fn Forecast.name<C: Coder>(edit self, edit coder: C, past: Surprises, event: Event) -> Naming {
+  proved require @follows(past)
+  claim never panics
+  claim if succeeds and result is :surprise(deadline) { deadline >= past.last.time }
+
   // Whatever a decoder reads, an expected event is one that was pending, and is inside its window.
   claim if succeeds and result is :expected(_, kind, time) {
     (any each in old @outlook.queue.pending { allows(each, kind, time) })
@@ -62,16 +84,32 @@ pub fn Forecast.name<C: Coder>(edit self, edit coder: C, past: Surprises, event:
       and outlooks.expects(rule, @outlook.day, @outlook.seen, kind, time)
   }
 
+  // A writer only names the true event, and always does if a pending pairing expects it.
+  claim if C.is_writer {
+    succeeds and match result {
+      :expected(_, kind, time) => kind == event.kind and time == event.time
+      :surprise(_) =>
+        event.time < past.last.time or not @outlook.queue.pending.any(each => each.is_met_by(event))
+    }
+  }
+
   claim identical(@outlook, old @outlook)
 
   var deadline = Int.max_value()
   for index in 0..@outlook.queue.pending.size {
+    invariant identical(@outlook, old @outlook) and deadline >= past.last.time
+    invariant if C.is_writer and event.time >= past.last.time {
+      every asked in 0..index { not @outlook.queue.pending[asked].is_met_by(event) }
+    }
+
     if @ask(edit coder, past, @outlook.queue.pending[index], event, edit deadline) is some(naming) {
       return naming
     }
   }
 
   for index in 0..@outlook.agenda.pending.size {
+    invariant identical(@outlook, old @outlook) and deadline >= past.last.time
+
     habit = @outlook.agenda.pending[index]
     if index >= habits_ahead and habit.opens > past.last.time { continue }
     if @ask(edit coder, past, habit, event, edit deadline) is some(naming) { return naming }
@@ -92,7 +130,30 @@ inline fn Forecast.ask<C: Coder>(
   event: Event,
   edit deadline: Int,
 ) -> Naming? {
+  proved require @follows(past)
+  proved require @outlook.queue.pending.has(expectation) or @outlook.agenda.pending.has(expectation)
+  claim never panics
+  claim identical(@outlook, old @outlook)
+  claim if old deadline >= past.last.time { deadline >= past.last.time }
+  claim if succeeds and result is some(:expected(index, kind, time)) {
+    @outlook.rules.get(index) is some(rule)
+      and outlooks.expects(rule, @outlook.day, @outlook.seen, kind, time)
+  }
+
+  claim if succeeds and result is some(naming) {
+    naming is :expected(rule, kind, time)
+      and rule == expectation.rule
+      and allows(expectation, kind, time)
+      and if C.is_writer { time == event.time }
+  }
+
+  claim if C.is_writer {
+    succeeds
+      and (result is not none) == (expectation.is_met_by(event) and event.time >= past.last.time)
+  }
+
   now = past.last.time
+  prove is_open(expectation, now) and @knows(past, expectation)
   situation = @situation(past, expectation)
   wait = wait_class(expectation, now, deadline)
   edit state = @states[expectation.rule]
@@ -100,10 +161,7 @@ inline fn Forecast.ask<C: Coder>(
   is_met = expectation.is_met_by(event) & (event.time >= now)
   if state.is_next[situation][wait].code_backed(edit broad, edit coder, is_met) {
     time = code_time(edit coder, edit state.halves, expectation, now, event.time)
-    proof if @outlook.queue.pending.has(expectation) or @outlook.agenda.pending.has(expectation) {
-      @outlook.pending_is_expected(expectation, time)
-    }
-
+    proof @outlook.pending_is_expected(expectation, time)
     return :expected(expectation.rule, expectation.effect, time)
   }
 
@@ -113,10 +171,15 @@ inline fn Forecast.ask<C: Coder>(
 
 // Has to be called with every event, before `past` has seen it.
 pub fn Forecast.observe(edit self, past: Surprises, event: Event) {
+  proved require @follows(past) and event.kind < past.kind_count()
+  claim never panics
+  claim @outlook.is_open_at(event.time) and @outlook.rules_by_cause.size == past.kind_count()
   claim @outlook.seen == old @outlook.seen + [event]
   claim @outlook.rules == old @outlook.rules and @outlook.day == old @outlook.day
 
   for index in 0..@outlook.queue.pending.size {
+    invariant identical(@outlook, old @outlook)
+
     expectation = @outlook.queue.pending[index]
     if queues.is_ended(expectation, event) { @learn_outcome(past, expectation, event) }
   }
@@ -129,10 +192,23 @@ pub fn Forecast.observe(edit self, past: Surprises, event: Event) {
   // The clock was reset, or the last time was wrong.
   if event.time < past.last.time - @outlook.day { @outlook.restart_habits(event.time) }
 
-  while @outlook.end_turn(event) is some(turn) { @learn_outcome(past, turn, event) }
+  spec observed = @outlook
+  while @outlook.end_turn(event) is some(turn) {
+    invariant @outlook.queue == observed.queue
+      and @outlook.seen == observed.seen
+      and @outlook.rules == observed.rules
+      and @outlook.day == observed.day
+      and @outlook.rules_by_cause == observed.rules_by_cause
+
+    @learn_outcome(past, turn, event)
+  }
 }
 
 fn Forecast.learn_outcome(edit self, past: Surprises, expectation: Expectation, event: Event) {
+  proved require @knows(past, expectation)
+  claim never panics
+  claim identical(@outlook, old @outlook)
+
   was_met = expectation.is_met_by(event)
   situation = @situation(past, expectation)
   edit state = @states[expectation.rule]
@@ -141,6 +217,12 @@ fn Forecast.learn_outcome(edit self, past: Surprises, expectation: Expectation, 
       or not past.is_redundant(expectation.effect) {
     state.outcomes = (state.outcomes <<% 1) | u8(was_met)
   }
+}
+
+spec fn Forecast.knows(self, past: Surprises, expectation: Expectation) -> Bool {
+  expectation.rule < @states.size
+    and expectation.effect < @newest_rule_by_effect.size
+    and past.kind_count() == @newest_rule_by_effect.size
 }
 
 // Sums up what bears on whether an expectation will come true. A light that's on won't come on, one
@@ -171,9 +253,15 @@ fn code_time<C: Coder>(
   edit coder: C,
   edit halves: [Odds],
   expectation: Expectation,
-  now: Int,
-  time: Int,
+  now: Ticks,
+  time: Ticks,
 ) -> Int {
+  proved require is_open(expectation, now) and halves.size == 1 << window_depth
+  claim never panics
+  claim if C.is_writer and max(now, expectation.opens) <= time <= expectation.closes {
+    succeeds and result == time
+  }
+
   claim if succeeds {
     expectation.opens <= result <= expectation.closes and result >= now
   }
@@ -182,6 +270,12 @@ fn code_time<C: Coder>(
   trailing_bits = max(width - window_depth, 0)
   var start = expectation.opens, node = 1
   for bit in reverse trailing_bits..width {
+    invariant 1 << (width - bit) <= node < 2 << (width - bit)
+    invariant expectation.opens <= start <= expectation.closes
+    invariant if C.is_writer and max(now, expectation.opens) <= time <= expectation.closes {
+      start <= time < start + (1 << bit)
+    }
+
     middle = start + (1 << bit)
     is_later = middle <= now
       or (middle <= expectation.closes and halves[node].code(edit coder, time >= middle))

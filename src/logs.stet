@@ -191,8 +191,16 @@ pub fn Log.write_line(self, index: Int, edit out: List<u8>) {
 // Returns the number of each kind's device. Kinds that differ only in their last word, which is the
 // value, have the same one. Devices are numbered in the order of their first kinds.
 pub fn devices_of(kinds: [List<u8>]) -> List<u32> {
+  require kinds.size < 1 << 32
+  claim never panics
+  claim result.size == kinds.size and are_numbered_in_order(result)
+
   var numbers = Map<List<u8>, u32>(), devices = List<u32>()
-  for kind in kinds {
+  for index, kind in kinds {
+    invariant devices.size == index and numbers.size <= index and are_numbered_in_order(devices)
+    invariant numbers.size == device_count(devices)
+    invariant every _, number in numbers { number < numbers.size }
+
     text = kind.trim_end()
     value_start = text.find_last_where(byte => byte is ' ' | '\t' | ',' | ';' | '=')
     name = if value_start is some(at) and at > 0 { text[..at] } else { text }
@@ -200,4 +208,16 @@ pub fn devices_of(kinds: [List<u8>]) -> List<u32> {
   }
 
   devices
+}
+
+// Whether each device is one that came before, or has the next number.
+pub spec fn are_numbered_in_order(devices: [u32]) -> Bool {
+  last = devices.last() else return true
+  earlier = devices[..devices.size - 1]
+  are_numbered_in_order(earlier) and last <= device_count(earlier)
+}
+
+pub spec fn device_count(devices: [u32]) -> Int {
+  last = devices.last() else return 0
+  max(device_count(devices[..devices.size - 1]), last + 1)
 }

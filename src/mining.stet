@@ -35,6 +35,8 @@ data Lead { trigger: Trigger, origin: Ticks, trials: Size, delays: List<Delay>, 
 
 // Returns the most promising rule first.
 pub fn propose(household: Household, events: [Event]) -> List<Rule> {
+  proved require household.has(events)
+
   var by_kind = List.filled(min(household.device_by_kind.size, max_kinds), List<Occurrence>())
   surprise_costs = timelines.costs(household, [], events)
   for index, cost in surprise_costs {
@@ -78,6 +80,8 @@ fn screen(
   events: [Event],
   surprise_costs: [Cost],
 ) -> List<Rule> {
+  proved require household.has(events)
+
   var kept = copy proposed
   loop {
     var savings = List.filled(kept.size, 0.0)

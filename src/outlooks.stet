@@ -68,12 +68,19 @@ spec fn is_indexed(rules: [Rule], rules_by_cause: [List<Size>]) -> Bool {
     }
 }
 
+pub spec fn Outlook.is_open_at(self, time: Int) -> Bool {
+  (every each in @queue.pending { each.closes >= time })
+    and every each in @agenda.pending { each.closes >= time }
+}
+
 // A habit is moved on past a window that opens by the last time that a log can have.
 const latest_turn = 2 * stamps.max_millis + 1
 
 pub fn Outlook.new(rules: [Rule], kind_count: Size, day: logs.TicksPerDay) -> Outlook {
+  proved require every rule in rules { rule.fits(kind_count, day) }
+  claim never panics
   claim result.rules == rules and result.day == day and result.rules_by_cause.size == kind_count
-  claim result.seen == [] and result.queue.pending == []
+  claim result.seen == [] and result.queue.pending == [] and result.is_open_at(0)
 
   var rules_by_cause = List.filled(kind_count, List<Size>())
   for index, rule in rules {
@@ -90,6 +97,7 @@ pub fn Outlook.new(rules: [Rule], kind_count: Size, day: logs.TicksPerDay) -> Ou
 // Ends the waits that the event ends, and starts those that it's the cause of.
 pub fn Outlook.observe(edit self, event: Event) {
   require event.kind < @rules_by_cause.size
+  claim never panics
   claim identical(self, Outlook { ..old self, queue: @queue, seen: @seen })
   claim @seen == old @seen + [event]
 
@@ -127,6 +135,7 @@ pub fn Outlook.observe(edit self, event: Event) {
 
 // Moves each habit to its first turn that closes at or after the time.
 pub fn Outlook.restart_habits(edit self, time: Ticks) {
+  claim never panics
   claim identical(self, Outlook { ..old self, agenda: @agenda })
 
   schedule_habits(edit @agenda, @rules, @day, time)
@@ -135,6 +144,7 @@ pub fn Outlook.restart_habits(edit self, time: Ticks) {
 // Returns a habit's turn that the event met or came too late for, and moves that habit on. A habit
 // isn't ended by its effect at another time of day.
 pub fn Outlook.end_turn(edit self, event: Event) -> Expectation? {
+  claim never panics
   claim identical(self, Outlook { ..old self, agenda: @agenda })
   claim match result {
     some(turn) =>
@@ -159,6 +169,7 @@ pub fn Outlook.end_turn(edit self, event: Event) -> Expectation? {
 fn schedule_habits(edit agenda: Queue, rules: [Rule], day: logs.TicksPerDay, time: Ticks) {
   proved require every each in agenda.pending { is_a_turn(each, rules, day) }
   claim every each in agenda.pending { is_a_turn(each, rules, day) }
+  claim never panics
   claim agenda.is_full()
     or every index, rule in rules { rule.trigger is :after(_) or agenda.has_rule(index) }
 

@@ -5,6 +5,8 @@ import ./timelines { Household }
 
 // Returns the rules that save more than they cost. It's quickest if the least promising are last.
 pub fn keep_what_pays(household: Household, proposed: [Rule], events: [Event]) -> List<Rule> {
+  proved require household.has(events)
+
   // Without any one of them, the timeline would be larger. Its size includes the rules themselves.
   claim every index in 0..result.size {
     timelines.encode(household, result[..index] + result[index + 1..], events).size

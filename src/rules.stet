@@ -11,12 +11,45 @@ pub type Trigger = after(Kind) | daily
 // Expects the effect between `earliest` and `earliest + spread` after the trigger.
 pub data Rule { trigger: Trigger, effect: Kind, earliest: Ticks, spread: Ticks }
 
+// Whether it's a rule that can be stored, for a log with this many kinds and ticks in a day.
+pub fn Rule.fits(self, kind_count: Size, day: logs.TicksPerDay) -> Bool {
+  (if @trigger is :after(cause) { cause < kind_count } else { true })
+    and @effect < kind_count
+    and @earliest < 2 * day
+    and @spread < 2 * day
+}
+
 // A decoder passes no rules. `day` is the number of ticks in one, and no delay is longer than two.
-pub fn code_all<C: Coder>(edit coder: C, rules: [Rule], kind_count: Size, day: Int) -> List<Rule> {
+pub fn code_all<C: Coder>(
+  edit coder: C,
+  rules: [Rule],
+  kind_count: Size,
+  day: logs.TicksPerDay,
+) -> List<Rule> {
+  proved require kind_count < 1 << 32
+  claim never panics
+  claim if succeeds {
+    result.size <= max_rules and every rule in result { rule.fits(kind_count, day) }
+  }
+
+  // A writer stores the very rules that it's given.
+  claim if C.is_writer
+      and rules.size <= max_rules
+      and rules.all(rule => rule.fits(kind_count, day)) {
+    succeeds and result == rules
+  }
+
   var kinds = Numbers(), delays = Numbers(), coded = List<Rule>()
   count = coder.bits(8, rules.size)
   if count > max_rules { fail Damaged {} }
   for index in 0..count {
+    invariant coded.size == index and every rule in coded { rule.fits(kind_count, day) }
+    invariant if C.is_writer
+        and rules.size <= max_rules
+        and rules.all(rule => rule.fits(kind_count, day)) {
+      coded == rules[..index]
+    }
+
     rule = rules.get(index) else Rule { trigger: :daily, effect: 0, earliest: 0, spread: 0 }
     trigger_number = if rule.trigger is :after(cause) { Int(cause) + 1 } else { 0 }
     coded.push(Rule {

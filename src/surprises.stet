@@ -37,11 +37,44 @@ pub type Surprises {
   leading_by_last_kind: List<[[Odds; 4]; 64]> = List.filled(rows, [[Odds(); 4]; 64]),
   leading: [[Odds; 4]; 64] = [[Odds(); 4]; 64],
 }
+  claim @devices.size <= @kinds.size < 1 << 32 and are_linked(@devices, @kinds)
+  claim @kinds.is_empty() or @last.kind < @kinds.size
+  claim @device_by_last_kind.size == rows
+    and @value_by_device.size == rows
+    and @width_by_last_kind.size == rows
+    and @leading_by_last_kind.size == rows
+    and @width_by_pair.size == 1 << pair_row_bits
+
+// Whether each kind is in its place among its device's, and each device is set to one of its own.
+spec fn are_linked(devices: [Device], kinds: [KindState]) -> Bool {
+  (every index, kind in kinds {
+    kind.successor < kinds.size
+      and kind.device < devices.size
+      and kind.value < devices[kind.device].kinds.size
+      and devices[kind.device].kinds[kind.value] == index
+  })
+    and every index, device in devices {
+      device.current < kinds.size
+        and kinds[device.current].device == index
+        and device.kinds.size <= kinds.size
+        and every kind in device.kinds { kind < kinds.size }
+    }
+}
+
+pub spec fn Surprises.kind_count(self) -> Int { @kinds.size }
 
 // Takes the device of each kind, as `logs.devices_of` numbers them.
 pub fn Surprises.new(device_by_kind: [u32]) -> Surprises {
+  proved require device_by_kind.size < 1 << 32 and logs.are_numbered_in_order(device_by_kind)
+  claim never panics
+  claim result.kind_count() == device_by_kind.size and result.last.time == 0
+
   var devices = List<Device>(), kinds = List<KindState>()
   for index, device in device_by_kind {
+    invariant kinds.size == index and are_linked(devices, kinds)
+    invariant devices.size == logs.device_count(device_by_kind[..index]) and devices.size <= index
+
+    proof logs.start_is_in_order(device_by_kind, index + 1)
     kind = Kind(index)
     if device == devices.size { devices.push(Device { kinds: [], current: kind }) }
     kinds.push(KindState { device, value: u32(devices[device].kinds.size), successor: kind })
@@ -53,6 +86,10 @@ pub fn Surprises.new(device_by_kind: [u32]) -> Surprises {
 
 // Has to be called with every event, whether or not it was a surprise.
 pub fn Surprises.observe(edit self, event: Event) {
+  proved require event.kind < @kind_count()
+  claim never panics
+  claim @last == event and @kind_count() == (old self).kind_count()
+
   edit device = @devices[@kinds[event.kind].device]
   @kinds[device.current].successor = event.kind
   device.current = event.kind
@@ -73,6 +110,15 @@ pub fn Surprises.code<C: Coder>(
   event: Event,
   deadline: Int,
 ) -> (Kind, Int) {
+  proved require event.kind < @kind_count() and deadline >= @last.time
+  proved require C.is_writer or event == @last
+  claim never panics
+  claim @last == old @last and @kind_count() == (old self).kind_count()
+  claim if succeeds { result.0 < @kind_count() }
+  claim if C.is_writer {
+    succeeds and result.0 == event.kind and result.1 == event.time
+  }
+
   known = @kinds[event.kind]
   device = @code_device(edit coder, known.device)
   kind = @code_value(edit coder, device, event.kind)
@@ -82,6 +128,11 @@ pub fn Surprises.code<C: Coder>(
 fn row_of(number: Int) -> Int { min(number, rows - 1) }
 
 fn Surprises.code_device<C: Coder>(edit self, edit coder: C, device: Size) -> Size {
+  proved require device < @devices.size
+  claim never panics
+  claim if succeeds { result < @devices.size }
+  claim if C.is_writer { succeeds and result == device }
+
   depth = u64(row_of(@devices.size - 1)).bit_width()
   edit narrow = @device_by_last_kind[row_of(@last.kind)]
   var coded = odds.code_symbol(edit coder, edit narrow, edit @device, depth, row_of(device))
@@ -91,6 +142,11 @@ fn Surprises.code_device<C: Coder>(edit self, edit coder: C, device: Size) -> Si
 }
 
 fn Surprises.code_value<C: Coder>(edit self, edit coder: C, device: Size, kind: Kind) -> Kind {
+  proved require device < @devices.size and kind < @kinds.size
+  claim never panics
+  claim if succeeds { result < @kinds.size }
+  claim if C.is_writer and @kinds[kind].device == device { succeeds and result == kind }
+
   current = @devices[device].current
   value_count = @devices[device].kinds.size
   if value_count == 1 { return current }
@@ -108,6 +164,13 @@ fn Surprises.code_gap<C: Coder>(
   gap: Int,
   likely_limit: Int,
 ) -> Int {
+  proved require -(1 << max_gap_width) < gap < 1 << max_gap_width
+    and likely_limit >= 0
+    and (C.is_writer or gap == 0)
+  claim never panics
+  claim if succeeds { -(1 << 56) <= result <= 1 << 56 }
+  claim if C.is_writer { succeeds and result == gap }
+
   if @goes_back.code(edit coder, gap < 0) { return -@gap_back.code(edit coder, gap.abs()) }
 
   last_row = row_of(@last.kind)
@@ -116,6 +179,9 @@ fn Surprises.code_gap<C: Coder>(
   likely_width = u64(likely_limit).bit_width()
   var width = 0, node = 1
   for bit in reverse 0..width_depth {
+    invariant 64 >> bit <= node < 128 >> bit and (node << bit) == 64 + width
+    invariant if C.is_writer { width <= true_width < width + (1 << bit) }
+
     middle = width + (1 << bit)
     is_wider = if middle > likely_width {
       @passes_deadline.code(edit coder, true_width >= middle)

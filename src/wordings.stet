@@ -15,6 +15,7 @@ type Model {
   styles: Numbers = Numbers(),
   is_on_tick: Odds = Odds(),
 }
+  claim @bytes_by_previous.size == 256
 
 pub fn encode(wording: Wording) -> List<u8> {
   var encoder = Encoder()
@@ -38,6 +39,10 @@ fn write(edit encoder: Encoder, wording: Wording) {
 }
 
 pub fn decode(input: [u8], max_lines: Size) -> Wording fails Damaged {
+  require max_lines < 1 << 32
+  claim never panics
+  claim if succeeds { result.is_valid() and result.kinds.size <= max_lines }
+
   var decoder = Decoder(input), model = Model {}
   tick = Tick.all[model.counts.code_below(edit decoder, Tick.all.size, 0)]
 
@@ -54,6 +59,11 @@ pub fn decode(input: [u8], max_lines: Size) -> Wording fails Damaged {
   var spellings = List<Spelling>()
   unknown = Spelling { style: 0, nanos_past_tick: 0 }
   for _ in 0..model.counts.code_below(edit decoder, max_lines + 1, 0) {
+    invariant styles.is_empty() or model.style < styles.size
+    invariant every spelling in spellings {
+      spelling.style < styles.size and spelling.nanos_past_tick < tick.nanos()
+    }
+
     spellings.push(model.code_spelling(edit decoder, tick, styles, unknown))
   }
 
@@ -77,6 +87,9 @@ fn style_of(sample: [u8]) -> Style? {
 }
 
 fn Model.code_text<C: Coder>(edit self, edit coder: C, text: [u8]) -> List<u8> {
+  claim never panics
+  claim @style == old @style
+
   var coded = List<u8>(), previous = u8(0)
   for at in 0..@text_sizes.code(edit coder, text.size) {
     known = text.get(at) else 0  // A decoder has no text.
@@ -95,6 +108,10 @@ fn Model.code_spelling<C: Coder>(
   styles: [Style?],
   spelling: Spelling,
 ) -> Spelling {
+  claim if succeeds and old @style < styles.size {
+    result.style == @style and @style < styles.size and result.nanos_past_tick < tick.nanos()
+  }
+
   if styles.is_empty() { fail Damaged {} }
   if styles.size > 1 and not @keeps_style.code(edit coder, spelling.style == @style) {
     @style = u32(@styles.code_below(edit coder, styles.size, spelling.style))

@@ -31,3 +31,10 @@ proof fn lines_make_up(text: [u8]) {
     lines_make_up(text[end..])
   }
 }
+
+pub proof fn start_is_in_order(devices: [u32], count: Int) {
+  require are_numbered_in_order(devices), 0 <= count <= devices.size
+  claim are_numbered_in_order(devices[..count])
+
+  if count < devices.size { start_is_in_order(devices[..devices.size - 1], count) }
+}
