@@ -71,7 +71,11 @@ fn gives_back(block: [u8], text: [u8]) -> Bool {
   unpacked == text
 }
 
-pub fn unpack(block: [u8]) -> List<u8> fails Damaged { decode(block).text }
+pub fn unpack(block: [u8]) -> List<u8> fails Damaged {
+  claim never panics
+
+  decode(block).text
+}
 
 pub data Contents { text: List<u8>, log: Log, rules: List<Rule>, wording_size: Size }
 

@@ -175,15 +175,25 @@ fn refuse_faults(scan: Scan) {
 }
 
 fn explain(archive_path: Path, options: ExplainOptions) {
+  claim before convert_blocks(frames, _, _) {
+    any io.read(_, _) returned archive {
+      frames == archives.scan(archive).frames and archives.scan(archive).faults.is_empty()
+    }
+  }
+
   archive = io.read(archive_path)
   scan = archives.scan(archive)
   refuse_faults(scan)
-  convert_blocks(scan.frames, none, frame => {
-    contents = blocks.decode(frame.block)
-    if options.events { return reports.trace(contents).into_bytes() }
-    gap = if frame.offset == 0 { "" } else { "\n" }
-    "{gap}block {frame.number} of {frame.count}: {reports.summary(contents)}".into_bytes()
-  })
+  convert_blocks(scan.frames, none, frame => explain_block(frame, options))
+}
+
+fn explain_block(frame: Frame, options: ExplainOptions) -> List<u8> fails Damaged {
+  claim never panics
+
+  contents = blocks.decode(frame.block)
+  if options.events { return reports.trace(contents).into_bytes() }
+  gap = if frame.offset == 0 { "" } else { "\n" }
+  "{gap}block {frame.number} of {frame.count}: {reports.summary(contents)}".into_bytes()
 }
 
 // Converts the blocks on all cores, and writes the results in order.

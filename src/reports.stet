@@ -11,6 +11,7 @@ import ./timelines { Cost, Household }
 // Lists the rules, with the bytes that each saves once it has been paid for.
 pub fn summary(contents: Contents) -> Text {
   proved require contents.is_valid()
+  claim never panics
 
   Contents { log, rules: kept, wording_size, .. } = contents
   if log.events.is_empty() { return "no events\n" }
@@ -48,6 +49,7 @@ fn row(costs: [Cost], saving: Str, name: Str) -> List<Text> {
 // Lists each event, with its cost in bits and what it was named as.
 pub fn trace(contents: Contents) -> Text {
   proved require contents.is_valid()
+  claim never panics
 
   log = contents.log
   names = contents.rules.map(rule => describe_timing(rule, log.wording))
