@@ -126,6 +126,8 @@ spec fn four_bytes(n: u32) -> [u8] {
 pub data Scan { frames: List<Frame>, faults: List<Fault> }
 
 pub fn scan(archive: [u8]) -> Scan {
+  claim terminates
+
   // With no faults, every byte is in a frame.
   claim if result.faults.is_empty() {
     result.frames.last()?.end == archive.size and are_adjacent(result.frames)

@@ -73,6 +73,7 @@ fn gives_back(block: [u8], text: [u8]) -> Bool {
 
 pub fn unpack(block: [u8]) -> List<u8> fails Damaged {
   claim never panics
+  claim terminates
 
   decode(block).text
 }

@@ -194,6 +194,7 @@ pub fn Forecast.observe(edit self, past: Surprises, event: Event) {
 
   spec observed = @outlook
   while @outlook.end_turn(event) is some(turn) {
+    decreases @outlook.agenda.backlog(event.time)
     invariant @outlook.queue == observed.queue
       and @outlook.seen == observed.seen
       and @outlook.rules == observed.rules

@@ -189,6 +189,7 @@ fn explain(archive_path: Path, options: ExplainOptions) {
 
 fn explain_block(frame: Frame, options: ExplainOptions) -> List<u8> fails Damaged {
   claim never panics
+  claim terminates
 
   contents = blocks.decode(frame.block)
   if options.events { return reports.trace(contents).into_bytes() }

@@ -153,6 +153,10 @@ pub fn Outlook.end_turn(edit self, event: Event) -> Expectation? {
       and every each in @agenda.pending { each.closes >= event.time and not each.is_met_by(event) }
   }
 
+  claim if result is not none {
+    @agenda.backlog(event.time) < (old @agenda).backlog(event.time)
+  }
+
   // It moves to its very next turn that isn't past.
   claim if result is some(turn) {
     any next in @agenda.pending {

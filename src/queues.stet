@@ -1,5 +1,5 @@
 // The queue of pending expectations.
-import ./logs { Event, Kind }
+import ./logs { Event, Kind, Ticks }
 
 pub const capacity = 32
 
@@ -41,6 +41,14 @@ pub fn Queue.add(edit self, expectation: Expectation) {
       or (not has_room and @closes_by(each.closes))
   }
 
+  claim every time: Ticks {
+    every stale in old @pending {
+      if stale.rule == expectation.rule {
+        @backlog(time) == (old self).backlog(time) - stale.age(time) + expectation.age(time)
+      }
+    }
+  }
+
   claim never panics
 
   if @pending.find_where(each => each.rule == expectation.rule) is some(stale) {
@@ -52,6 +60,15 @@ pub fn Queue.add(edit self, expectation: Expectation) {
   @pending.truncate(capacity - 1)
   @pending.insert(place, expectation)
 }
+
+// How long the windows have been open at a time, in all. It shows that catching up comes to an end.
+pub spec fn Queue.backlog(self, time: Int) -> Int {
+  claim result >= 0
+
+  @pending.sum(each => each.age(time))
+}
+
+pub spec fn Expectation.age(self, time: Int) -> Int { max(time + 1 - @opens, 0) }
 
 pub spec fn Queue.is_full(self) -> Bool { @pending.size == capacity }
 
