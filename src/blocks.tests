@@ -1,8 +1,10 @@
 import crc
+import random
 import ./archives
 import ./generated
 import ./reports
 import ./samples
+import ./stamps { Stamp, Style }
 
 test "any bytes come back the same" (text: List<u8>) { expect unpack(pack(text).block) == text }
 
@@ -76,6 +78,58 @@ test "in the sample household, a light that its timer turns off costs under 2 bi
     }
 
     expect count > 50 and bits < 2.0 * F64(count)
+  }
+}
+
+// Takes each event's second, counted from a day in 2026, and its words.
+fn log_of(entries: [(Int, Text)]) -> List<u8> {
+  var text = List<u8>()
+  style = Style { separator: 'T', places: 0, zone: [0; 6], zone_size: 0 }
+  for (second, words) in entries.sorted_by(entry => entry.0) {
+    Stamp { millis: 740_000 * stamps.millis_per_day + second * 1000, nanos: 0, style }.write(
+      edit text
+    )
+    text.extend(" {words}\n")
+  }
+
+  text
+}
+
+test "a timer's event costs under 4 bits, however many unrelated events come between" {
+  between = each(1, 10, 100)
+  var entries = List<(Int, Text)>(), rng = random.new(5)
+  for hour in 0..200 {
+    start = hour * 3600 + rng.below(3000)
+    entries.push((start, "motion 1"))
+    for _ in 0..between {
+      entries.push((start + rng.between(0, 120), "door{rng.below(8)} 1"))
+    }
+
+    entries.push((start + 120, "light 0"))
+  }
+
+  Contents { log, rules: kept, .. } = decode(pack(log_of(entries)).block)
+  var bits = 0.0
+  for index, cost in timelines.costs(Household.of(log.wording), kept, log.events) {
+    if log.wording.kinds[log.events[index].kind] != " light 0\n".bytes { continue }
+    expect cost.rule is not none
+    bits += cost.bits
+  }
+
+  expect bits < 4.0 * 200.0
+}
+
+type Round = List<generated.Line> where it.size <= 8
+
+// A few generated lines are too few for any rule to pay. Repeated, they give mining ties, jumps
+// back, and the first and last dates to work on.
+test "a log that repeats itself comes back, and its rules pay" (round: Round) {
+  text = generated.log_text(List.filled(60, round).flatten())
+  block = pack(text).block
+  Contents { text: unpacked, log, rules: kept, .. } = decode(block)
+  expect unpacked == text
+  for rule in kept {
+    expect encode(log, kept.filter(other => other != rule)).size > block.size
   }
 }
 

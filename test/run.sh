@@ -33,6 +33,21 @@ for size in 4194302 4194303 4194304 4300000; do
   round_trip "long$size"
 done
 
+# A block with as many lines as one can have, and one line more, through a pipe.
+head -c 4194305 /dev/zero | tr '\0' '\n' > blank
+cat blank | "$PROGRAM" pack - blank.cel > /dev/null
+"$PROGRAM" unpack blank.cel | cmp - blank
+
+# The start of one archive and the end of another, with two blocks each.
+for name in long4194303 long4194304; do
+  grep -abo CEL2 "$name.cel" | sed -n '2s/:.*//p' > "$name.second"
+done
+head -c "$(cat long4194303.second)" long4194303.cel > spliced.cel
+tail -c +$(($(cat long4194304.second) + 1)) long4194304.cel >> spliced.cel
+expect_exit 1 "$PROGRAM" unpack spliced.cel
+expect_text err "is damaged or missing"
+[ ! -s out ]
+
 cat log.cel log.cel > twice.cel
 cat log log > twice
 "$PROGRAM" unpack twice.cel | cmp - twice
