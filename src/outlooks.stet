@@ -137,6 +137,7 @@ pub fn Outlook.observe(edit self, event: Event) {
 pub fn Outlook.restart_habits(edit self, time: Ticks) {
   claim never panics
   claim identical(self, Outlook { ..old self, agenda: @agenda })
+  claim every each in @agenda.pending { time <= each.closes < time + @day }
 
   schedule_habits(edit @agenda, @rules, @day, time)
 }
@@ -172,13 +173,19 @@ pub fn Outlook.end_turn(edit self, event: Event) -> Expectation? {
 
 fn schedule_habits(edit agenda: Queue, rules: [Rule], day: logs.TicksPerDay, time: Ticks) {
   proved require every each in agenda.pending { is_a_turn(each, rules, day) }
-  claim every each in agenda.pending { is_a_turn(each, rules, day) }
+  claim every each in agenda.pending {
+    is_a_turn(each, rules, day) and time <= each.closes < time + day
+  }
+
   claim never panics
   claim agenda.is_full()
     or every index, rule in rules { rule.trigger is :after(_) or agenda.has_rule(index) }
 
   for index, rule in rules {
-    invariant every each in agenda.pending { is_a_turn(each, rules, day) }
+    invariant every each in agenda.pending {
+      is_a_turn(each, rules, day) and (each.rule >= index or time <= each.closes < time + day)
+    }
+
     invariant agenda.is_full()
       or every done in 0..index { rules[done].trigger is :after(_) or agenda.has_rule(done) }
 
