@@ -88,8 +88,8 @@ pub fn Forecast.name<C: Coder>(edit self, edit coder: C, past: Surprises, event:
   claim if C.is_writer {
     succeeds and match result {
       :expected(_, kind, time) => kind == event.kind and time == event.time
-      :surprise(_) =>
-        event.time < past.last.time or not @outlook.queue.pending.any(each => each.is_met_by(event))
+      :surprise(_) => event.time < past.last.time
+        or not @outlook.queue.pending.any(each => allows(each, event.kind, event.time))
     }
   }
 

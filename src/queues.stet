@@ -11,7 +11,7 @@ pub fn Expectation.is_met_by(self, event: Event) -> Bool {
 }
 
 pub type Queue { pub readonly pending: List<Expectation> = [] }
-  claim @pending.size <= capacity
+  claim @pending.size <= 32
   // They're in the order that they close, and no rule has two.
   claim every later in 0..@pending.size {
     every earlier in 0..later {
