@@ -153,7 +153,6 @@ pub fn scan(archive: [u8]) -> Scan {
   // Damage may have taken any frames, so any may come after it.
   var is_after_damage = false
   while offset < archive.size {
-    invariant offset <= archive.size
     invariant if faults.is_empty() {
       not is_after_damage
         and offset == (frames.last()?.end else 0)
@@ -161,7 +160,6 @@ pub fn scan(archive: [u8]) -> Scan {
         and are_in_order(frames)
     }
 
-    invariant every frame in frames { is_whole(archive, frame) }
     invariant every blocks: List<List<u8>> {
       if is_archive_of(archive, blocks) {
         faults.is_empty()

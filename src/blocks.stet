@@ -117,8 +117,6 @@ fn text_of(log: Log) -> List<u8> fails Damaged {
 
   var text = List<u8>()
   for index in 0..log.events.size {
-    invariant text == log.lines(index)
-
     if text.size >= full_size { fail Damaged {} }
     log.write_line(index, edit text)
   }

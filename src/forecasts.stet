@@ -97,7 +97,6 @@ pub fn Forecast.name<C: Coder>(edit self, edit coder: C, past: Surprises, event:
 
   var deadline = Int.max_value()
   for index in 0..@outlook.queue.pending.size {
-    invariant identical(@outlook, old @outlook) and deadline >= past.last.time
     invariant if C.is_writer and event.time >= past.last.time {
       every asked in 0..index { not @outlook.queue.pending[asked].is_met_by(event) }
     }
@@ -108,8 +107,6 @@ pub fn Forecast.name<C: Coder>(edit self, edit coder: C, past: Surprises, event:
   }
 
   for index in 0..@outlook.agenda.pending.size {
-    invariant identical(@outlook, old @outlook) and deadline >= past.last.time
-
     habit = @outlook.agenda.pending[index]
     if index >= habits_ahead and habit.opens > past.last.time { continue }
     if @ask(edit coder, past, habit, event, edit deadline) is some(naming) { return naming }
@@ -178,8 +175,6 @@ pub fn Forecast.observe(edit self, past: Surprises, event: Event) {
   claim @outlook.rules == old @outlook.rules and @outlook.day == old @outlook.day
 
   for index in 0..@outlook.queue.pending.size {
-    invariant identical(@outlook, old @outlook)
-
     expectation = @outlook.queue.pending[index]
     if queues.is_ended(expectation, event) { @learn_outcome(past, expectation, event) }
   }
@@ -192,14 +187,8 @@ pub fn Forecast.observe(edit self, past: Surprises, event: Event) {
   // The clock was reset, or the last time was wrong.
   if event.time < past.last.time - @outlook.day { @outlook.restart_habits(event.time) }
 
-  spec observed = @outlook
   while @outlook.end_turn(event) is some(turn) {
     decreases @outlook.agenda.backlog(event.time)
-    invariant @outlook.queue == observed.queue
-      and @outlook.seen == observed.seen
-      and @outlook.rules == observed.rules
-      and @outlook.day == observed.day
-      and @outlook.rules_by_cause == observed.rules_by_cause
 
     @learn_outcome(past, turn, event)
   }

@@ -103,7 +103,6 @@ pub fn parse(text: [u8]) -> Log {
   var events = List<Event>(), spellings = List<Spelling>(), time: Ticks = 0
   for index, line in lines {
     invariant events.size == index and spellings.size == index and time <= tick.latest_time()
-    invariant every at in 0..index { lines[at].is_split_into(events[at], spellings[at], tick) }
 
     var nanos_past_tick = 0
     if line.millis is some(millis) {
@@ -113,7 +112,7 @@ pub fn parse(text: [u8]) -> Log {
 
     events.push(Event { time, kind: line.kind })
     spellings.push(Spelling { style: line.style, nanos_past_tick })
-    prove line.is_split_into(events[index], spellings[index], tick) by { cases tick }
+    prove line.is_split_into(events[index], spellings[index], tick)
   }
 
   log = Log {
@@ -196,8 +195,7 @@ pub fn devices_of(kinds: [List<u8>]) -> List<u32> {
   claim result.size == kinds.size and are_numbered_in_order(result)
 
   var numbers = Map<List<u8>, u32>(), devices = List<u32>()
-  for index, kind in kinds {
-    invariant devices.size == index and numbers.size <= index and are_numbered_in_order(devices)
+  for kind in kinds {
     invariant numbers.size == device_count(devices)
     invariant every _, number in numbers { number < numbers.size }
 

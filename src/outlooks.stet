@@ -84,8 +84,6 @@ pub fn Outlook.new(rules: [Rule], kind_count: Size, day: logs.TicksPerDay) -> Ou
 
   var rules_by_cause = List.filled(kind_count, List<Size>())
   for index, rule in rules {
-    invariant rules_by_cause.size == kind_count and is_indexed(rules[..index], rules_by_cause)
-
     if rule.trigger is :after(cause) { rules_by_cause[cause].push(index) }
   }
 
@@ -186,9 +184,6 @@ fn schedule_habits(edit agenda: Queue, rules: [Rule], day: logs.TicksPerDay, tim
       is_a_turn(each, rules, day) and (each.rule >= index or time <= each.closes < time + day)
     }
 
-    invariant agenda.is_full()
-      or every done in 0..index { rules[done].trigger is :after(_) or agenda.has_rule(done) }
-
     if rule.trigger is :daily { agenda.add(next_turn(rule, index, day, time)) }
   }
 }
@@ -229,18 +224,4 @@ pub proof fn Outlook.pending_is_expected(self, expectation: Expectation, time: I
   require expectation.opens <= time <= expectation.closes
   claim @rules.get(expectation.rule) is some(rule)
     and expects(rule, @day, @seen, expectation.effect, time)
-
-  if @agenda.pending.has(expectation) {
-    midnight = expectation.opens - @rules[expectation.rule].earliest
-    time_of_day_is_at_most(midnight, time - expectation.opens, @day)
-  }
-}
-
-proof fn time_of_day_is_at_most(midnight: Int, later: Int, day: Int) {
-  require day > 0, later >= 0, midnight.floor_mod(day) == 0
-  claim (midnight + later).floor_mod(day) <= later
-
-  if later < day {
-    prove (midnight + later).floor_div(day) == midnight.floor_div(day)
-  }
 }

@@ -43,13 +43,6 @@ pub fn code_all<C: Coder>(
   count = coder.bits(8, rules.size)
   if count > max_rules { fail Damaged {} }
   for index in 0..count {
-    invariant coded.size == index and every rule in coded { rule.fits(kind_count, day) }
-    invariant if C.is_writer
-        and rules.size <= max_rules
-        and rules.all(rule => rule.fits(kind_count, day)) {
-      coded == rules[..index]
-    }
-
     rule = rules.get(index) else Rule { trigger: :daily, effect: 0, earliest: 0, spread: 0 }
     trigger_number = if rule.trigger is :after(cause) { Int(cause) + 1 } else { 0 }
     coded.push(Rule {

@@ -59,13 +59,12 @@ pub fn parse(line: [u8]) -> (Stamp, [u8])? {
     style: Style { separator, places, zone, zone_size },
   }
 
-  proof time.epoch_day_round_trip(date)
-  proof date_is_its_digits(line[..10], date)
-  proof clock_is_its_digits(line[11..date_and_time_size], clock)
+  // `write` takes the stamp apart into the same date, second and fraction.
   prove stamp.millis / millis_per_day + first_day == date.day_number()
   prove stamp.millis % millis_per_day / 1000 == (clock.hour * 60 + clock.minute) * 60 + clock.second
   prove stamp.millis % 1000 * 1_000_000 + stamp.nanos == fraction
-  prove zone[..zone_size] == after_fraction[..zone_size]
+  proof date_is_its_digits(line[..10], date)
+  proof clock_is_its_digits(line[11..date_and_time_size], clock)
   (stamp, after_fraction[zone_size..])
 }
 
@@ -86,8 +85,6 @@ fn parse_fraction(text: [u8]) -> (Places, Int, [u8]) {
 
   if places == 0 { return (0, 0, text) }
   proof zeros_follow_digits(value, places, 9 - places)
-  prove nanos_by_places[places] == 10.power(9 - places) by { cases places }
-  prove value * nanos_by_places[places] < 1_000_000_000 by { cases places }
   (places, value * nanos_by_places[places], digits[places..])
 }
 
@@ -150,7 +147,6 @@ pub fn Stamp.write(self, edit out: List<u8>) {
   store_digits(edit text[11..13], second / 3600)
   store_digits(edit text[14..16], second / 60 % 60)
   store_digits(edit text[17..], second % 60)
-  prove text[..10] == date_text(date) and text[11..] == clock_text(second)
   out.extend(text)
 
   if @style.places > 0 {

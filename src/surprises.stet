@@ -74,7 +74,6 @@ pub fn Surprises.new(device_by_kind: [u32]) -> Surprises {
     invariant kinds.size == index and are_linked(devices, kinds)
     invariant devices.size == logs.device_count(device_by_kind[..index]) and devices.size <= index
 
-    proof logs.start_is_in_order(device_by_kind, index + 1)
     kind = Kind(index)
     if device == devices.size { devices.push(Device { kinds: [], current: kind }) }
     kinds.push(KindState { device, value: u32(devices[device].kinds.size), successor: kind })

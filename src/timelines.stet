@@ -101,7 +101,6 @@ pub fn decode(household: Household, input: [u8], count: Size) -> Timeline fails 
   var decoder = Decoder(input), events = List<Event>()
   var model = start(edit decoder, household, [])
   for done in 0..count {
-    invariant model.is_for(household) and household.allows(model.forecast.outlook.rules)
     invariant events.size == done and household.has(events)
 
     events.push(model.code(edit decoder, model.surprises.last).1)

@@ -59,11 +59,6 @@ pub fn decode(input: [u8], max_lines: Size) -> Wording fails Damaged {
   var spellings = List<Spelling>()
   unknown = Spelling { style: 0, nanos_past_tick: 0 }
   for _ in 0..model.counts.code_below(edit decoder, max_lines + 1, 0) {
-    invariant styles.is_empty() or model.style < styles.size
-    invariant every spelling in spellings {
-      spelling.style < styles.size and spelling.nanos_past_tick < tick.nanos()
-    }
-
     spellings.push(model.code_spelling(edit decoder, tick, styles, unknown))
   }
 

@@ -17,20 +17,8 @@ proof fn order_leaves_none_out(frames: [Frame]) {
   claim every index in 0..frames.size { has_siblings(frames, index) }
 
   prove every index in 0..frames.size { has_siblings(frames, index) } by {
-    has_earlier_siblings(frames, index)
     has_later_siblings(frames, index)
   }
-}
-
-proof fn has_earlier_siblings(frames: [Frame], index: Int) {
-  require are_in_order(frames), 0 <= index < frames.size
-  claim 1 <= frames[index].number <= index + 1
-  claim every other in index + 1 - frames[index].number..=index {
-    frames[other].number == frames[index].number + other - index
-      and are_siblings(frames[other], frames[index])
-  }
-
-  if index > 0 { has_earlier_siblings(frames, index - 1) }
 }
 
 proof fn has_later_siblings(frames: [Frame], index: Int) {

@@ -27,14 +27,6 @@ proof fn lines_make_up(text: [u8]) {
 
   if text.has('\n') {
     end = text.find_or_end('\n') + 1
-    prove text.split_inclusive('\n') == [text[..end]] + text[end..].split_inclusive('\n')
     lines_make_up(text[end..])
   }
-}
-
-pub proof fn start_is_in_order(devices: [u32], count: Int) {
-  require are_numbered_in_order(devices), 0 <= count <= devices.size
-  claim are_numbered_in_order(devices[..count])
-
-  if count < devices.size { start_is_in_order(devices[..devices.size - 1], count) }
 }

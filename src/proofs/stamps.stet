@@ -7,7 +7,6 @@ proof fn date_is_its_digits(text: [u8], date: time.Date) {
 
   two_digits(date.month)
   two_digits(date.day)
-  four_digits(date.year)
 }
 
 proof fn clock_is_its_digits(text: [u8], clock: time.TimeOfDay) {
@@ -22,16 +21,6 @@ proof fn clock_is_its_digits(text: [u8], clock: time.TimeOfDay) {
 proof fn two_digits(number: Int) {
   require 0 <= number < 100
   claim digits_of(number, 2) == [u8(number / 10 + 48), u8(number % 10 + 48)]
-}
-
-proof fn four_digits(number: Int) {
-  require 0 <= number < 10_000
-  claim digits_of(number, 4) == [
-    u8(number / 1000 + 48),
-    u8(number / 100 % 10 + 48),
-    u8(number / 10 % 10 + 48),
-    u8(number % 10 + 48),
-  ]
 }
 
 proof fn zeros_follow_digits(number: Int, count: Int, zeros: Int) {
