@@ -3,6 +3,7 @@
 ## Open questions
 - **What does a log look like?** SPEC.md gives no format. An event is taken to be a line of text with a date and time, a device and a value. A logger that writes its times another way loses nothing, but its log hardly shrinks.
 - **How few is "a few bits"?** It's taken as under 4 on average for an event that a timer causes, in a log of whole seconds. Digits that are only jitter can't be predicted, and cost about 3.3 bits each.
+- **May the format change to keep rule 6?** It's taken that it may. The first version's frames didn't say which archive they were from, so some losses couldn't be noticed. New archives have 4 more bytes a block. Old ones still unpack, but the first version of the program can't read new ones.
 
 ## Rules that must always hold
 1. I get my log back exactly: every time and every value, in the order that they were written.
@@ -23,6 +24,6 @@
 - When the queue is full, the expectation that closes last is forgotten.
 - Without `--salvage`, an archive that fails a checksum gives no output at all. With it, the exit code is still 1.
 - If archives were joined, losing a whole one of them isn't noticed. Losing a part of one is, since each block has a 32-bit id of its archive. Archives from the first version have no id, so the start of one and the end of another with as many blocks pass for a whole one. Unpacking them and packing them again mends that.
-- The first version of the program can't read today's archives.
+- A block that matches its checksum and can't be decoded, as a forged one may, is reported as damaged, and ends the run even with `--salvage`. Earlier blocks may have been printed by then.
 - `unpack -o` replaces an existing file, unless that's the archive.
 - The bits that `explain` shows for an event leave out its finer digits, which are in the total beside the names.
