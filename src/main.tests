@@ -130,6 +130,17 @@ test "salvage gives back the blocks that are whole, and still reports the damage
   })
 }
 
+test "salvage gives no event twice after a `cat` that was cut short and run again" with scenarios {
+  with_tool(() => {
+    added = archives.join(["a\n", "b\n", "c\n"].map(text => blocks.pack(text).block))
+    write_file("all.cel", concat([bytes_of("log.cel"), added[..added.size / 2], added]))
+    torn = bytes_of("log.cel").size + added.size / 3
+    refusal = failure(1, "the block at byte {torn} is damaged or missing")
+    expect run_command("unpack all.cel --salvage")
+      == CommandResult { ..refusal, stdout: evening + "a\nb\nc\n" }
+  })
+}
+
 test "what's left of two joined archives isn't taken for one" with scenarios {
   with_tool(() => {
     block = blocks.pack("a\n").block
