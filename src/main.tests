@@ -141,6 +141,35 @@ test "salvage gives no event twice after a `cat` that was cut short and run agai
   })
 }
 
+type BlockIndex = Int where 0 <= it < 4
+data Remnant { is_second_log: Bool, index: BlockIndex, is_torn: Bool }
+type Remnants = List<Remnant> where it.size <= 12
+
+fn Remnant.line(self) -> Text { "{if @is_second_log { "b" } else { "a" }}{@index}\n" }
+
+fn Remnant.bytes(self) -> List<u8> {
+  texts = List.filled_by(4, index => Remnant { ..self, index }.line())
+  archive = archives.join(texts.map(text => blocks.pack(text).block))
+  frame = archives.scan(archive).frames[@index]
+  copy archive[frame.offset..frame.end - 5 * Int(@is_torn)]
+}
+
+test "however blocks are lost, repeated or moved, salvage gives each once, and in its log's order" (
+  remnants: Remnants,
+) with scenarios {
+  with_tool(() => {
+    write_file("bad.cel", concat(["damage", remnants.flat_map(each => each.bytes())]))
+    whole = remnants.filter(each => not each.is_torn)
+
+    // The log that's met first is given first.
+    var expected =
+      whole.sorted_by(each => (each.is_second_log != whole[0].is_second_log, each.index))
+    expected.dedup()
+    salvaged = run_command("unpack bad.cel --salvage")
+    expect salvaged.stdout == expected.map(each => each.line()).join("") and salvaged.exit_code == 1
+  })
+}
+
 test "what's left of two joined archives isn't taken for one" with scenarios {
   with_tool(() => {
     block = blocks.pack("a\n").block
