@@ -90,3 +90,9 @@ test "a flipped bit costs only the block that it's in" {
   expect found.faults == [:damaged(at / 18 * 18)]
   expect found.frames.map(frame => Int(frame.number)) == [1, 2, 3].filter(n => n != at / 18 + 1)
 }
+
+test "amid damage, an archive of one block and the first version's blocks stay as they are" {
+  (marker, two) = (archive_of(["-"]), first_version_frame(2, 2, "b"))
+  found = scan(concat([marker, two, first_version_frame(1, 2, "a"), two, marker]))
+  expect found.in_log_order().map(frame => frame.block.utf8_lossy()) == ["-", "b", "a", "b", "-"]
+}

@@ -151,12 +151,12 @@ fn unpack(archive_path: Path, out: Path?, salvage: Bool) {
     }
   }
 
-  // What's unpacked is all the whole frames. Without `salvage`, a fault means that nothing is.
+  // What's unpacked is the whole frames. Without `salvage`, a fault means that nothing is.
   claim never uses Stdout except [convert_blocks]
   claim never uses files except [files.read, convert_blocks]
   claim before convert_blocks(frames, _, _) {
     any io.read(_, _) returned archive {
-      frames == archives.scan(archive).frames
+      frames == archives.scan(archive).in_log_order()
         and (salvage or archives.scan(archive).faults.is_empty())
     }
   }
@@ -166,7 +166,7 @@ fn unpack(archive_path: Path, out: Path?, salvage: Bool) {
   archive = io.read(archive_path)
   scan = archives.scan(archive)
   if not salvage or scan.frames.is_empty() { refuse_faults(scan) }
-  convert_blocks(scan.frames, out, frame => blocks.unpack(frame.block))
+  convert_blocks(scan.in_log_order(), out, frame => blocks.unpack(frame.block))
   refuse_faults(scan)
 }
 
