@@ -141,6 +141,22 @@ test "salvage gives no event twice after a `cat` that was cut short and run agai
   })
 }
 
+test "salvage goes on past a block that matches its checksum and can't be decoded" with scenarios {
+  with_tool(() => {
+    (good, forged) = (bytes_of("log.cel"), archives.join([[1, 2, 3]]))
+    write_file("bad.cel", concat([good, forged, good]))
+    refusal = failure(1, "the block at byte {good.size} is damaged or missing")
+    expect run_command("unpack bad.cel --salvage -o back") == refusal
+    expect read_file("back") == evening + evening
+    expect run_command("unpack bad.cel -o other") == refusal
+
+    // A file isn't replaced if nothing can be salvaged.
+    write_file("forged.cel", forged)
+    expect run_command("unpack forged.cel --salvage -o other").exit_code == 1
+    expect read_file("other") == "2027-01-09 08:00:00,bell,ring\r\n"
+  })
+}
+
 type BlockIndex = Int where 0 <= it < 4
 data Remnant { is_second_log: Bool, index: BlockIndex, is_torn: Bool }
 type Remnants = List<Remnant> where it.size <= 12
