@@ -157,6 +157,36 @@ test "salvage goes on past a block that matches its checksum and can't be decode
   })
 }
 
+type Fate = whole | flipped | cut | undecodable
+type Fates = List<Fate> where 1 <= it.size <= 20
+
+test "whatever is wrong with the others, salvage gives each good block" (fates: Fates)
+    with scenarios {
+  with_tool(() => {
+    var packed = List.filled_by(fates.size, index => blocks.pack("{index}\n").block)
+    for index, fate in fates {
+      if fate is :undecodable { packed[index].push(0) }
+    }
+
+    archive = archives.join(packed)
+    var left = List<u8>(), expected = ""
+    for index, frame in archives.scan(archive).frames {
+      left.extend(archive[frame.offset..frame.end])
+      match fates[index] {
+        :whole => expected.add("{index}\n")
+        :flipped => left[left.size - 9] ^= 1
+        :cut => left.truncate(left.size - 9)
+        :undecodable => {}
+      }
+    }
+
+    write_file("bad.cel", left)
+    salvaged = run_command("unpack bad.cel --salvage")
+    expect salvaged.stdout == expected
+    expect salvaged.exit_code == Int(fates.any(fate => fate is not :whole))
+  })
+}
+
 type BlockIndex = Int where 0 <= it < 4
 data Remnant { is_second_log: Bool, index: BlockIndex, is_torn: Bool }
 type Remnants = List<Remnant> where it.size <= 12
