@@ -25,6 +25,6 @@
 - Without `--salvage`, an archive that fails a checksum gives no output at all. With it, the exit code is still 1.
 - From a damaged file, `--salvage` gives each archive's blocks in order and once each, where the first of them was found, even if that archive was joined twice on purpose. An archive of one block, or from the first version, is given wherever it's found.
 - If archives were joined, losing a whole one of them isn't noticed. Losing a part of one is, since each block has a 32-bit id of its archive. Archives from the first version have no id, so the start of one and the end of another with as many blocks pass for a whole one. Unpacking them and packing them again mends that.
-- A block that matches its checksum and can't be decoded, as a forged one may, is reported as damaged, and ends the run even with `--salvage`. Earlier blocks may have been printed by then.
-- `unpack -o` replaces an existing file, unless that's the archive.
+- A block that matches its checksum and can't be decoded, as a forged one may, is reported as damaged. Without `--salvage` that ends the run, and the blocks before it have been printed by then.
+- `unpack -o` replaces an existing file, unless that's the archive or no block could be salvaged.
 - The bits that `explain` shows for an event leave out its finer digits, which are in the total beside the names.

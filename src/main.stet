@@ -154,7 +154,7 @@ fn unpack(archive_path: Path, out: Path?, salvage: Bool) {
   // What's unpacked is the whole frames. Without `salvage`, a fault means that nothing is.
   claim never uses Stdout except [convert_blocks]
   claim never uses files except [files.read, convert_blocks]
-  claim before convert_blocks(frames, _, _) {
+  claim before convert_blocks(frames, _, _, _, _) {
     any io.read(_, _) returned archive {
       frames == archives.scan(archive).in_log_order()
         and (salvage or archives.scan(archive).faults.is_empty())
@@ -165,17 +165,22 @@ fn unpack(archive_path: Path, out: Path?, salvage: Bool) {
 
   archive = io.read(archive_path)
   scan = archives.scan(archive)
-  if not salvage or scan.frames.is_empty() { refuse_faults(scan) }
-  convert_blocks(scan.in_log_order(), out, frame => blocks.unpack(frame.block))
-  refuse_faults(scan)
+  if not salvage or scan.frames.is_empty() { refuse(scan.faults) }
+  convert_blocks(
+    scan.in_log_order(),
+    scan.faults,
+    salvage,
+    out,
+    frame => blocks.unpack(frame.block),
+  )
 }
 
-fn refuse_faults(scan: Scan) {
-  if not scan.faults.is_empty() { fail Faults { all: scan.faults } }
+fn refuse(faults: [Fault]) {
+  if not faults.is_empty() { fail Faults { all: faults } }
 }
 
 fn explain(archive_path: Path, options: ExplainOptions) {
-  claim before convert_blocks(frames, _, _) {
+  claim before convert_blocks(frames, _, _, _, _) {
     any io.read(_, _) returned archive {
       frames == archives.scan(archive).frames and archives.scan(archive).faults.is_empty()
     }
@@ -183,8 +188,14 @@ fn explain(archive_path: Path, options: ExplainOptions) {
 
   archive = io.read(archive_path)
   scan = archives.scan(archive)
-  refuse_faults(scan)
-  convert_blocks(scan.frames, none, frame => explain_block(frame, options))
+  refuse(scan.faults)
+  convert_blocks(
+    scan.frames,
+    scan.faults,
+    salvage: false,
+    out: none,
+    convert: frame => explain_block(frame, options),
+  )
 }
 
 fn explain_block(frame: Frame, options: ExplainOptions) -> List<u8> fails Damaged {
@@ -197,17 +208,37 @@ fn explain_block(frame: Frame, options: ExplainOptions) -> List<u8> fails Damage
   "{gap}block {frame.number} of {frame.count}: {reports.summary(contents)}".into_bytes()
 }
 
-// Converts the blocks on all cores, and writes the results in order.
-fn convert_blocks(frames: [Frame], out: Path?, convert: pure fn(Frame) -> List<u8> fails Damaged) {
+// Converts the blocks on all cores, writes the results in order, and then fails if there are any
+// faults. With `salvage`, a block that can't be converted is left out, and is one more fault.
+fn convert_blocks(
+  frames: [Frame],
+  faults: [Fault],
+  salvage: Bool,
+  out: Path?,
+  convert: pure fn(Frame) -> List<u8> fails Damaged,
+) {
+  claim if succeeds { faults.is_empty() }
+
+  var skipped = List<Fault>()
   io.save_or_print(out, add => {
     for batch in frames.chunks(2 * cores.count()) {
-      texts = parallel.map(batch, frame => {
-        convert(frame) catch _ { fail Faults { all: [:damaged(frame.offset)] } }
-      })
+      texts = parallel.map(batch, frame => some(convert(frame)) catch _ { none })
+      for index, text in texts {
+        if text is some(converted) {
+          add(converted)
+          continue
+        }
 
-      for text in texts { add(text) }
+        skipped.push(:damaged(batch[index].offset))
+        if not salvage { refuse(skipped) }
+      }
     }
+
+    // If there was nothing to salvage, the file is left as it was.
+    if skipped.size == frames.size { refuse(faults + skipped) }
   })
+
+  refuse(faults + skipped)
 }
 
 fn run(command: Command) {
