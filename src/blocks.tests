@@ -119,6 +119,16 @@ test "a timer's event costs under 4 bits, however many unrelated events come bet
   expect bits < 4.0 * 200.0
 }
 
+test "a timer's event costs under 4 bits beside a hub that reports on each minute" {
+  var entries = List.filled_by(200 * 60, minute => (minute * 60, Text("hub ok")))
+  var rng = random.new(5)
+  motions = List.filled_by(200, hour => hour * 3600 + rng.below(3000))
+  for second in motions { entries.push((second, "motion 1")) }
+  without_lights = pack(log_of(entries)).block.size
+  for second in motions { entries.push((second + 120, "light 0")) }
+  expect (pack(log_of(entries)).block.size - without_lights) * 8 < 4 * 200
+}
+
 type Round = List<generated.Line> where it.size <= 8
 
 // A few generated lines are too few for any rule to pay. Repeated, they give mining ties, jumps
