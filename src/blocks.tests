@@ -83,12 +83,14 @@ test "in the sample household, a light that its timer turns off costs under 2 bi
 
 // Takes each event's second, counted from a day in 2026, and its words.
 fn log_of(entries: [(Int, Text)]) -> List<u8> {
+  log_in_millis(entries.map(((second, words)) => (second * 1000, words)), places: 0)
+}
+
+fn log_in_millis(entries: [(Int, Text)], places: stamps.Places = 3) -> List<u8> {
   var text = List<u8>()
-  style = Style { separator: 'T', places: 0, zone: [0; 6], zone_size: 0 }
-  for (second, words) in entries.sorted_by(entry => entry.0) {
-    Stamp { millis: 740_000 * stamps.millis_per_day + second * 1000, nanos: 0, style }.write(
-      edit text
-    )
+  style = Style { separator: 'T', places, zone: [0; 6], zone_size: 0 }
+  for (millis, words) in entries.sorted_by(entry => entry.0) {
+    Stamp { millis: 740_000 * stamps.millis_per_day + millis, nanos: 0, style }.write(edit text)
     text.extend(" {words}\n")
   }
 
@@ -127,6 +129,27 @@ test "a timer's event costs under 4 bits beside a hub that reports on each minut
   without_lights = pack(log_of(entries)).block.size
   for second in motions { entries.push((second + 120, "light 0")) }
   expect (pack(log_of(entries)).block.size - without_lights) * 8 < 4 * 200
+}
+
+// This weighs the whole block, so no part of an event's cost can be left out.
+test "a timer's event costs under 4 bits, however finely it and a steady hub tell the time" (
+  hub: logs.Tick,
+  sensor: logs.Tick,
+  has_stray_time: Bool,
+  seed: u8,
+) {
+  period = max(hub.millis, sensor.millis)
+  var entries = List.filled_by(200 * 24, beat => (beat * period, Text("hub ok")))
+  var rng = random.new(seed), lights = List<(Int, Text)>()
+  for round in 0..200 {
+    motion = round * 24 * period + rng.below(20 * period / sensor.millis) * sensor.millis
+    entries.push((motion, "motion 1"))
+    lights.push((motion + 2 * period, "light 0"))
+  }
+
+  if has_stray_time { entries.push((7, "reset 1")) }
+  with_lights = pack(log_in_millis(entries + lights)).block.size
+  expect (with_lights - pack(log_in_millis(entries)).block.size) * 8 < 4 * 200
 }
 
 type Round = List<generated.Line> where it.size <= 8
