@@ -17,7 +17,7 @@
 - A time is `YYYY-MM-DD`, a `T` or a space, and `HH:MM:SS`, and may go on with up to nine decimal places and a `Z` or an offset. A line that starts any other way, even with a leap second, is kept as text, and `pack` says how many there were.
 - The value is the last word of a line. Words are parted by a space, a tab, a comma, a semicolon or `=`.
 - Delays and habits follow the clock as it's written, and ignore its offset.
-- Times are predicted to the minute, second, tenth, hundredth or millisecond, whichever is the coarsest that nine in ten of a block's times fit. Finer digits are stored as they are.
+- Times are predicted to the minute, second, tenth, hundredth or millisecond, starting with the coarsest that nine in ten of a block's times fit. Finer digits are stored as they are. If any times have them, the block is also packed to suit those, and the smallest is kept.
 - Each block learns by itself, so a rule has to pay for itself in each block that has it. A block has at most 128 rules, of which at most 32 are habits. They're sought among its 256 commonest pairs of device and value, with delays of under two days. Anything else is stored as a surprise.
 - A block in which most lines have no time isn't searched for rules.
 - A pairing counts from the last of its causes: each new cause starts the wait again. Its effect ends the wait, even if it comes early.

@@ -18,19 +18,41 @@ pub data Packed { block: List<u8>, text_size: Size, lines: Size, untimed_lines: 
 
 pub fn pack(text: [u8]) -> Packed {
   claim gives_back(result.block, text) and result.text_size == text.size
+  claim has_rules_that_pay(result.block)
 
-  // The block would be larger without any one of the rules that are read from it, and no smaller
-  // without them all.
-  claim decode(result.block) returns saved and result.block == encode(saved.log, saved.rules)
-  claim decode(result.block) returns saved
-    and if encode(saved.log, []) returns without { without.size >= result.block.size }
-  claim decode(result.block) returns saved and every index in 0..saved.rules.size {
-    if encode(saved.log, saved.rules[..index] + saved.rules[index + 1..]) returns without {
-      without.size > result.block.size
-    }
+  // A finer tick makes each surprise cost more. But the few times that need it may be just those
+  // that a timer sets, and digits finer than the tick can't be predicted. So each is tried.
+  var log = logs.parse(text), best = pack_parsed(text, log)
+  while log.finer_tick() is some(tick) {
+    invariant gives_back(best.block, text) and best.text_size == text.size
+    invariant has_rules_that_pay(best.block)
+
+    log = logs.parse(text, tick)
+    finer = pack_parsed(text, log)
+    if finer.block.size < best.block.size { best = finer }
   }
 
-  log = logs.parse(text)
+  best
+}
+
+// Whether the block would be larger without any one of the rules that are read from it, and no
+// smaller without them all.
+spec fn has_rules_that_pay(block: [u8]) -> Bool {
+  decode(block) returns saved
+    and block == encode(saved.log, saved.rules)
+    and (if encode(saved.log, []) returns without { without.size >= block.size })
+    and every index in 0..saved.rules.size {
+      if encode(saved.log, saved.rules[..index] + saved.rules[index + 1..]) returns without {
+        without.size > block.size
+      }
+    }
+}
+
+fn pack_parsed(text: [u8], log: Log) -> Packed {
+  proved require log.is_valid()
+  claim gives_back(result.block, text) and result.text_size == text.size
+  claim has_rules_that_pay(result.block)
+
   household = Household.of(log.wording)
   untimed_lines = log.untimed_lines()
 

@@ -73,8 +73,8 @@ pub spec fn Log.line(self, index: Int) -> [u8] {
 data Line { millis: stamps.Millis?, nanos: stamps.Nanos, style: u32, kind: Kind }
 
 // Accepts any bytes. A line with no time, such as a heading, counts as an event at the time of the
-// line before it.
-pub fn parse(text: [u8]) -> Log {
+// line before it. Unless a tick is given, it's the longest that most of the times fit.
+pub fn parse(text: [u8], given_tick: Tick? = none) -> Log {
   // There's an event for each line, and writing them gives the text again.
   claim result.is_valid() and result.events.size == text.split_inclusive('\n').size
   claim result.lines(result.events.size) == text
@@ -97,7 +97,7 @@ pub fn parse(text: [u8]) -> Log {
     })
   }
 
-  tick = choose_tick(lines)
+  tick = given_tick else choose_tick(lines.filter_map(line => line.millis))
   sorted_kinds = renumber_by_frequency(edit lines, kinds.keys())
   prove every at in 0..lines.size { lines[at].spells(parts[at], sorted_kinds, styles.keys()) }
   var events = List<Event>(), spellings = List<Spelling>(), time: Ticks = 0
@@ -128,13 +128,19 @@ pub fn parse(text: [u8]) -> Log {
 
 // Returns the longest tick that most times are a multiple of, so that a few finer times don't make
 // all the others cost more.
-fn choose_tick(lines: [Line]) -> Tick {
-  times = lines.filter_map(line => line.millis)
+fn choose_tick(times: [Int]) -> Tick {
   for tick in Tick.all {
     if times.count(millis => millis % tick.millis == 0) * 10 >= times.size * 9 { return tick }
   }
 
   :millisecond
+}
+
+// Returns the tick that suits the times that fall between this log's ticks, or none if none do.
+pub fn Log.finer_tick(self) -> Tick? {
+  past_tick = @wording.spellings.map(spelling => spelling.nanos_past_tick / 1_000_000)
+  between = past_tick.filter(millis => millis > 0)
+  if between.is_empty() { none } else { choose_tick(between) }
 }
 
 // Returns the kinds in their new order.

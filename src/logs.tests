@@ -21,6 +21,15 @@ test "one finer time doesn't shorten the tick, and isn't rounded" {
   expect text_of(parse(text)) == text.bytes
 }
 
+test "each finer tick suits most of the times that are left, until none are" {
+  text = "2027-01-08T17:04:00 a\n".repeat(200)
+    + "2027-01-08T17:04:05 a\n".repeat(10)
+    + "2027-01-08T17:04:05.120001 a\n"
+  expect parse(text).wording.tick == :minute and parse(text).finer_tick() == :second
+  expect parse(text, :second).finer_tick() == :hundredth
+  expect parse(text, :hundredth).finer_tick() is none
+}
+
 test "a line with no time takes the time of the line before" {
   log = parse("time,device\n0000-01-01 00:07:00,a\n\n")
   expect log.events.map(event => event.time) == [0, 7, 7]
@@ -33,7 +42,7 @@ test "a device is all but the last word" {
 
 test "any bytes come back the same" (text: List<u8>) { expect text_of(parse(text)) == text }
 
-test "any log comes back the same" (lines: List<generated.Line>) {
+test "any log comes back the same" (lines: List<generated.Line>, tick: Tick?) {
   text = generated.log_text(lines)
-  expect text_of(parse(text)) == text
+  expect text_of(parse(text, tick)) == text
 }

@@ -1,7 +1,7 @@
 import ./generated
 
-test "a wording reads back the same" (lines: List<generated.Line>) {
-  wording = logs.parse(generated.log_text(lines)).wording
+test "a wording reads back the same" (lines: List<generated.Line>, tick: Tick?) {
+  wording = logs.parse(generated.log_text(lines), tick).wording
   expect decode(encode(wording), wording.spellings.size) == wording
 }
 
