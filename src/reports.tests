@@ -32,3 +32,12 @@ test "a log can't send commands to the terminal" {
   contents = contents_of("2027-01-08 23:57:00 \u{1b}[2J\n", [])
   expect not (trace(contents) + summary(contents)).has(0x1b)
 }
+
+test "an event's cost includes the seconds that a log of whole minutes stores beside it" {
+  text = "2027-01-08 23:50:00,hub,1\n".repeat(20)
+    + "2027-01-08 23:57:13,hall_motion,1\n2027-01-08 23:59:13,hall_light,0\n"
+  light = Rule { ..timer, trigger: :after(1), effect: 2 }
+  lines = trace(contents_of(text, [light])).lines()
+  expect lines[21].ends_with("<- 2m0s after hall_motion,1")
+  expect lines[21][..6].trim().to_float() is some(bits) and bits >= 6.0
+}
