@@ -152,6 +152,21 @@ test "a timer's event costs under 4 bits, however finely it and a steady hub tel
   expect (with_lights - pack(log_in_millis(entries)).block.size) * 8 < 4 * 200
 }
 
+test "the bits that are listed for the events add up to what they add to the block" (
+  lines: List<generated.Line>,
+) {
+  block = pack(generated.log_text(lines)).block
+  contents = decode(block)
+  bare = Log { wording: logs.Wording { ..contents.log.wording, spellings: [] }, events: [] }
+  added = F64(8 * (block.size - encode(bare, contents.rules).size))
+  listed = reports.trace(contents)
+    .lines()
+    .sum(line => line.words().first()?.to_float() else panic("each line starts with its bits"))
+
+  // Each of a block's two parts is rounded to 32 bits, and it has a count of lines and a size.
+  expect (added - listed).abs() < 96.0
+}
+
 type Round = List<generated.Line> where it.size <= 8
 
 // A few generated lines are too few for any rule to pay. Repeated, they give mining ties, jumps
