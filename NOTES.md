@@ -27,4 +27,4 @@
 - If archives were joined, losing a whole one of them isn't noticed. Losing a part of one is, since each block has a 32-bit id of its archive. Archives from the first version have no id, so the start of one and the end of another with as many blocks pass for a whole one. Unpacking them and packing them again mends that.
 - A block that matches its checksum and can't be decoded, as a forged one may, is reported as damaged. Without `--salvage` that ends the run, and the blocks before it have been printed by then.
 - `unpack -o` replaces an existing file, unless that's the archive or no block could be salvaged.
-- The bits that `explain` shows for an event leave out its finer digits, which are in the total beside the names.
+- The bits that `explain` shows for an event include its finer digits, and any change in how times are written.

@@ -105,6 +105,7 @@ pub data Contents { text: List<u8>, log: Log, rules: List<Rule>, wording_size: S
 pub spec fn Contents.is_valid(self) -> Bool {
   @log.is_valid()
     and @log.wording.kinds.size <= full_size
+    and @log.wording.styles.size <= full_size
     and @rules.size <= rules.max_rules
     and every rule in @rules {
       rule.fits(@log.wording.kinds.size, @log.wording.tick.per_day())

@@ -7,6 +7,7 @@ import ./logs { Log, Wording }
 import ./rules { Rule }
 import ./stamps
 import ./timelines { Cost, Household }
+import ./wordings
 
 // Lists the rules, with the bytes that each saves once it has been paid for.
 pub fn summary(contents: Contents) -> Text {
@@ -17,7 +18,7 @@ pub fn summary(contents: Contents) -> Text {
   if log.events.is_empty() { return "no events\n" }
 
   household = Household.of(log.wording)
-  costs = timelines.costs(household, kept, log.events)
+  costs = whole_costs(contents)
   size = timelines.encode(household, kept, log.events).size
   savings = List.filled_by(kept.size, index => {
     timelines.encode(household, kept[..index] + kept[index + 1..], log.events).size - size
@@ -30,10 +31,26 @@ pub fn summary(contents: Contents) -> Text {
   }
 
   rows.push(row(costs.filter(cost => cost.rule is none), "", "surprise"))
-  rows.push(row(costs, "", "all, and {wording_size.with_commas()} bytes of names and finer digits"))
+  spelled = (wordings.spelling_costs(log.wording).sum() / 8.0).to_int_clamped(0, wording_size)
+  rows.push(row(costs, "", "all, and {(wording_size - spelled).with_commas()} bytes of names"))
 
   "{line_at(log, 0)} ... {line_at(log, log.events.size - 1)}\n"
     + unicode.format_table(rows, [:right, :right, :right, :left])
+}
+
+// Returns what each event costs, with the style of its time and any digits finer than the tick.
+fn whole_costs(contents: Contents) -> List<Cost> {
+  proved require contents.is_valid()
+  claim never panics
+  claim result.size == contents.log.events.size
+  claim every cost in result {
+    if cost.rule is some(rule) { rule < contents.rules.size }
+  }
+
+  log = contents.log
+  costs = timelines.costs(Household.of(log.wording), contents.rules, log.events)
+  spelled = wordings.spelling_costs(log.wording)
+  List.filled_by(costs.size, at => Cost { ..costs[at], bits: costs[at].bits + spelled[at] })
 }
 
 fn row(costs: [Cost], saving: Str, name: Str) -> List<Text> {
@@ -54,7 +71,7 @@ pub fn trace(contents: Contents) -> Text {
   log = contents.log
   names = contents.rules.map(rule => describe_timing(rule, log.wording))
   var text = ""
-  for index, cost in timelines.costs(Household.of(log.wording), contents.rules, log.events) {
+  for index, cost in whole_costs(contents) {
     name: Str = if cost.rule is some(rule) { names[rule] } else { "surprise" }
     text.add("{cost.bits.to_fixed(2).pad_start(6)}  {line_at(log, index)}  <- {name}\n")
   }

@@ -38,10 +38,31 @@ fn write(edit encoder: Encoder, wording: Wording) {
   }
 }
 
+// Returns the bits that each line's spelling takes when it's encoded.
+pub fn spelling_costs(wording: Wording) -> List<F64> {
+  proved require wording.is_valid() and wording.styles.size < 1 << 32
+  claim never panics
+  claim result.size == wording.spellings.size
+
+  var encoder = Encoder(), model = Model {}, costs = List<F64>()
+  for spelling in wording.spellings {
+    before = encoder.bits_written()
+    _ = model.code_spelling(edit encoder, wording.tick, wording.styles, spelling) catch _ {
+      panic("a valid spelling can be coded")
+    }
+
+    costs.push(encoder.bits_written() - before)
+  }
+
+  costs
+}
+
 pub fn decode(input: [u8], max_lines: Size) -> Wording fails Damaged {
   require max_lines < 1 << 32
   claim never panics
-  claim if succeeds { result.is_valid() and result.kinds.size <= max_lines }
+  claim if succeeds {
+    result.is_valid() and result.kinds.size <= max_lines and result.styles.size <= max_lines
+  }
 
   var decoder = Decoder(input), model = Model {}
   tick = Tick.all[model.counts.code_below(edit decoder, Tick.all.size, 0)]
