@@ -96,3 +96,26 @@ test "amid damage, an archive of one block and the first version's blocks stay a
   found = scan(concat([marker, two, first_version_frame(1, 2, "a"), two, marker]))
   expect found.in_log_order().map(frame => frame.block.utf8_lossy()) == ["-", "b", "a", "b", "-"]
 }
+
+type Piece = whole | false_header(is_first_version: Bool, mebibytes: u8) | noise(u8)
+type Tile = List<Piece> where 1 <= it.size <= 4
+
+fn Piece.bytes(self) -> List<u8> {
+  match self {
+    :whole => archive_of(["one"])
+    :noise(byte) => [byte]
+    :false_header(is_first_version, mebibytes) => {
+      var header = concat([if is_first_version { "CEL1" } else { "CEL2 id " }, [1, 1]])
+      leb128.put(edit header, u64(16 + mebibytes % 16) << 20)
+      header
+    }
+  }
+}
+
+// Reading all that each false header claims would take at least 1.6 TB.
+test "whole frames are found promptly among any mix of false ones" (tile: Tile) {
+  set_time_limit(30s)
+  tiles = List.filled(100_000, tile.flat_map(piece => piece.bytes())).flatten()
+  found = scan(tiles + List.filled(32 << 20, u8(0)))
+  expect found.frames.size == 100_000 * tile.count(piece => piece is :whole)
+}
