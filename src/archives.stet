@@ -16,6 +16,7 @@ part proofs/archives
 
 import crc
 import leb128
+import ./checksums { Checksums }
 
 must not panic
 
@@ -152,7 +153,14 @@ pub fn scan(archive: [u8]) -> Scan {
 
   // Damage may have taken any frames, so any may come after it.
   var is_after_damage = false
+
+  // Past any damage, there may be a false header every few bytes, each for most of the file.
+  var shortcut: Checksums? = none
   while offset < archive.size {
+    invariant if shortcut is some(checksums) {
+      checksums.bytes == archive and not faults.is_empty()
+    }
+
     invariant if faults.is_empty() {
       not is_after_damage
         and offset == (frames.last()?.end else 0)
@@ -180,8 +188,9 @@ pub fn scan(archive: [u8]) -> Scan {
       next_frame_reads_back(archive, blocks, frames.size)
     }
 
-    frame = frame_at(archive, offset) else {
+    frame = frame_at(archive, offset, shortcut) else {
       if not is_after_damage { faults.push(:damaged(offset)) }
+      if shortcut is none { shortcut = Checksums(archive) }
       is_after_damage = true
       distance = archive[offset + 1..].find_bytes(magic_start) else break
       offset += 1 + distance
@@ -291,9 +300,11 @@ spec fn has_siblings(frames: [Frame], index: Int) -> Bool {
     }
 }
 
-// Returns none unless a whole frame starts there, and matches its checksum.
-fn frame_at(archive: [u8], offset: Size) -> Frame? {
+// Returns none unless a whole frame starts there, and matches its checksum. The shortcut only
+// turns frames away, so one that's returned has been read and checked.
+fn frame_at(archive: [u8], offset: Size, shortcut: Checksums? = none) -> Frame? {
   require offset <= archive.size
+  proved require if shortcut is some(checksums) { checksums.bytes == archive }
   claim if result is some(frame) { frame.offset == offset and is_whole(archive, frame) }
 
   var at = offset + magic.size, id: u32? = none
@@ -311,6 +322,10 @@ fn frame_at(archive: [u8], offset: Size) -> Frame? {
 
   block_end = at + Int(size)
   checksum = try archive.le32(block_end)
+  if shortcut is some(checksums) and checksum != checksums.between(offset, block_end) {
+    return none
+  }
+
   if checksum != crc.crc32(0, archive[offset..block_end]) { return none }
   Frame { offset, end: block_end + 4, id, number, count, block: archive[at..block_end] }
 }
