@@ -41,3 +41,9 @@ test "an event's cost includes the seconds that a log of whole minutes stores be
   expect lines[21].ends_with("<- 2m0s after hall_motion,1")
   expect lines[21][..6].trim().to_float() is some(bits) and bits >= 6.0
 }
+
+test "a long name isn't repeated for each rule that has it" {
+  text = "2027-01-08 23:57:00 {"a".repeat(100_000)}\n"
+  rule = Rule { ..timer, effect: 0 }
+  expect summary(contents_of(text, List.filled(128, rule))).size < 3 * text.size
+}
