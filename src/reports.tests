@@ -47,3 +47,21 @@ test "a long name isn't repeated for each rule that has it" {
   rule = Rule { ..timer, effect: 0 }
   expect summary(contents_of(text, List.filled(128, rule))).size < 3 * text.size
 }
+
+type NameSize = Int where 0 <= it <= 20_000
+type RuleCount = Int where 0 <= it <= 128
+
+test "a report is no longer than the lines that it quotes, and a short row for each" (
+  cause_size: NameSize,
+  effect_size: NameSize,
+  rule_count: RuleCount,
+  letter: u8,
+) {
+  name = "{Char(max(letter, 32))}"
+  text = "2027-01-08 23:57:00 c{name.repeat(cause_size)}\n"
+    + "2027-01-08 23:59:00 e{name.repeat(effect_size)}\n"
+  contents = contents_of(text, List.filled(rule_count, timer))
+  quoted = line_at(contents.log, 0).size + line_at(contents.log, 1).size
+  expect summary(contents).size <= quoted + 2000 * (rule_count + 1)
+  expect trace(contents).size <= quoted + 2000
+}
