@@ -28,3 +28,4 @@
 - A block that matches its checksum and can't be decoded, as a forged one may, is reported as damaged. Without `--salvage` that ends the run, and the blocks before it have been printed by then.
 - `unpack -o` replaces an existing file, unless that's the archive or no block could be salvaged.
 - The bits that `explain` shows for an event include its finer digits, and any change in how times are written.
+- In a rule, `explain` shows only the first and last 100 bytes of a device and value that are longer than 200.

@@ -89,16 +89,23 @@ fn printable(bytes: [u8]) -> Text {
   printf.replace_control_chars(bytes.trim().trim_start_chars(",").utf8_lossy().replace("\t", " "))
 }
 
+// Many rules may have the same name, so only the ends of a long one are shown.
+const name_end_size = 100
+
+fn name_of(kind: [u8]) -> Text {
+  if kind.size <= 2 * name_end_size { return printable(kind) }
+  "{printable(kind.first_items(name_end_size))}...{printable(kind.last_items(name_end_size))}"
+}
+
 fn describe(rule: Rule, wording: Wording) -> Text {
-  "{printable(wording.kinds[rule.effect])} <- {describe_timing(rule, wording)}"
+  "{name_of(wording.kinds[rule.effect])} <- {describe_timing(rule, wording)}"
 }
 
 fn describe_timing(rule: Rule, wording: Wording) -> Text {
   earliest = rule.earliest * wording.tick.millis
   latest = (rule.earliest + rule.spread) * wording.tick.millis
   match rule.trigger {
-    :after(cause) =>
-      "{span(delay(earliest), delay(latest))} after {printable(wording.kinds[cause])}"
+    :after(cause) => "{span(delay(earliest), delay(latest))} after {name_of(wording.kinds[cause])}"
     :daily => "daily at {span(time_of_day(earliest), time_of_day(latest))}"
   }
 }

@@ -65,3 +65,7 @@ test "a report is no longer than the lines that it quotes, and a short row for e
   expect summary(contents).size <= quoted + 2000 * (rule_count + 1)
   expect trace(contents).size <= quoted + 2000
 }
+
+test "a long name keeps its start and its value" {
+  expect name_of(" {"a".repeat(300)} on\n") == "{"a".repeat(99)}...{"a".repeat(96)} on"
+}
