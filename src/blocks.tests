@@ -164,7 +164,8 @@ test "the bits that are listed for the events add up to what they add to the blo
     .sum(line => line.words().first()?.to_float() else panic("each line starts with its bits"))
 
   // Each of a block's two parts is rounded to 32 bits, and it has a count of lines and a size.
-  expect (added - listed).abs() < 96.0
+  // Each event's bits are rounded to two places.
+  expect (added - listed).abs() < 96.0 + 0.005 * F64(contents.log.events.size)
 }
 
 type Round = List<generated.Line> where it.size <= 8
