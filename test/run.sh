@@ -52,6 +52,13 @@ cat log.cel log.cel > twice.cel
 cat log log > twice
 "$PROGRAM" unpack twice.cel | cmp - twice
 
+# Each command says so if it can't print, and pack has saved its archive by then.
+for command in "pack log saved.cel" "unpack log.cel" "explain log.cel" "sample 1"; do
+  expect_exit 2 sh -c "\"\$PROGRAM\" $command > /dev/full"
+  expect_text err "the disk is full"
+done
+cmp saved.cel log.cel
+
 expect_exit 1 "$PROGRAM" unpack log
 expect_text err "isn't an archive"
 
