@@ -85,11 +85,10 @@ fn pack(log: Path?, archive_path: Path) {
   io.save_new(archive_path, archive)
 
   sizes = "{total.text_size.with_commas()} bytes packed into {archive.size.with_commas()}"
-  Console.print("{total.lines.with_commas()} lines, {sizes}")
+  io.write_stdout("{total.lines.with_commas()} lines, {sizes}\n")
   if total.untimed_lines > 0 {
-    Console.print(
-      "lines with no time like 2027-01-08T17:04:05, kept as they are: {total.untimed_lines.with_commas()}"
-    )
+    untimed = total.untimed_lines.with_commas()
+    io.write_stdout("lines with no time like 2027-01-08T17:04:05, kept as they are: {untimed}\n")
   }
 }
 
