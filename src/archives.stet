@@ -218,6 +218,7 @@ pub fn scan(archive: [u8]) -> Scan {
 // Returns the frames to unpack. In a damaged file, an archive's blocks may be repeated or out of
 // place, so they're gathered where the first was found, in order, and once each.
 pub fn Scan.in_log_order(self) -> List<Frame> {
+  claim terminates
   claim if @faults.is_empty() { result == @frames }
 
   // Nothing is added, and a frame is only left out if a copy of it is kept.
