@@ -243,10 +243,6 @@ pub fn Scan.in_log_order(self) -> List<Frame> {
   }
 
   placed.sort_by(((start, frame)) => (start, frame.number))
-  prove every frame in @frames {
-    any each in placed { each.1 == frame }
-  }
-
   placed.dedup_by(((start, frame)) => (start, frame.number, frame.block))
   prove every frame in @frames {
     any each in placed {

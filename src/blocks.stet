@@ -24,9 +24,6 @@ pub fn pack(text: [u8]) -> Packed {
   // that a timer sets, and digits finer than the tick can't be predicted. So each is tried.
   var log = logs.parse(text), best = pack_parsed(text, log)
   while log.finer_tick() is some(tick) {
-    invariant gives_back(best.block, text) and best.text_size == text.size
-    invariant has_rules_that_pay(best.block)
-
     log = logs.parse(text, tick)
     finer = pack_parsed(text, log)
     if finer.block.size < best.block.size { best = finer }

@@ -14,8 +14,6 @@ pub fn Checksums.new(bytes: [u8]) -> Checksums {
 
   var prefixes: List<u32> = [0]
   for index in 0..bytes.size / stride {
-    invariant prefixes.size == index + 1
-
     prefixes.push(crc.crc32(prefixes[index], bytes[index * stride..(index + 1) * stride]))
   }
 

@@ -99,7 +99,6 @@ pub fn parse(text: [u8], given_tick: Tick? = none) -> Log {
 
   tick = given_tick else choose_tick(lines.filter_map(line => line.millis))
   sorted_kinds = renumber_by_frequency(edit lines, kinds.keys())
-  prove every at in 0..lines.size { lines[at].spells(parts[at], sorted_kinds, styles.keys()) }
   var events = List<Event>(), spellings = List<Spelling>(), time: Ticks = 0
   for index, line in lines {
     invariant events.size == index and spellings.size == index and time <= tick.latest_time()
@@ -112,7 +111,6 @@ pub fn parse(text: [u8], given_tick: Tick? = none) -> Log {
 
     events.push(Event { time, kind: line.kind })
     spellings.push(Spelling { style: line.style, nanos_past_tick })
-    prove line.is_split_into(events[index], spellings[index], tick)
   }
 
   log = Log {

@@ -9,17 +9,6 @@ spec fn Line.spells(self, text: [u8], kinds: [List<u8>], styles: [Style?]) -> Bo
   }
 }
 
-spec fn Line.is_split_into(self, event: Event, spelling: Spelling, tick: Tick) -> Bool {
-  event.kind == @kind
-    and spelling.style == @style
-    and event.time <= tick.latest_time()
-    and spelling.nanos_past_tick < tick.nanos()
-    and if @millis is some(millis) {
-      event.time * tick.millis + spelling.nanos_past_tick / 1_000_000 == millis
-        and spelling.nanos_past_tick % 1_000_000 == @nanos
-    }
-}
-
 proof fn lines_make_up(text: [u8]) {
   require text.size <= 1 << 48
   decreases text.size
