@@ -54,6 +54,17 @@ test "an archive is never replaced" with scenarios {
   })
 }
 
+test "unpack doesn't replace another archive, or a whole log with a part of it" with scenarios {
+  with_tool(() => {
+    write_file("cut.cel", concat([bytes_of("log.cel"), "CEL2"]))
+    (arguments, name) = each(("cut.cel --salvage", "other"), ("log.cel", "cut.cel"))
+    before = bytes_of(name)
+    expect run_command("unpack {arguments} -o {name}")
+      == failure(2, "\"{name}\": it already exists")
+    expect bytes_of(name) == before
+  })
+}
+
 test "a damaged archive gives no events" with scenarios {
   with_tool(() => {
     var archive = bytes_of("log.cel")
