@@ -10,6 +10,9 @@ import ./range_coder { Damaged }
 import ./reports
 import ./samples
 
+// No command replaces, changes or removes a file. It can only save one under a name that's free.
+claim never uses files except [files.read, io.save_new]
+
 // Compresses a household's log, which has lines such as: 2027-01-08T17:04:05 hall_light off
 type Command =
   | pack(log: cli.FileOrDash, archive: cli.File)  // compress a log into a new archive

@@ -3,6 +3,7 @@ import server/scenarios {
   CommandResult, check_all_or_nothing, check_concurrent, read_file, read_file_bytes, run_command,
   write_file,
 }
+import sim
 
 const evening = """
   2027-01-08T17:04:05 front_door open
@@ -62,6 +63,59 @@ test "unpack doesn't replace another archive, or a whole log with a part of it" 
     expect run_command("unpack {arguments} -o {name}")
       == failure(2, "\"{name}\": it already exists")
     expect bytes_of(name) == before
+  })
+}
+
+// Each way to make a file, from a good input, a partly damaged one, a useless one and none.
+table Writer     | arguments: Str {
+  pack           | "pack log"
+  pack_nothing   | "pack missing"
+  unpack         | "unpack log.cel -o"
+  unpack_cut     | "unpack cut.cel -o"
+  unpack_junk    | "unpack log -o"
+  unpack_nothing | "unpack missing -o"
+  salvage        | "unpack log.cel --salvage -o"
+  salvage_cut    | "unpack cut.cel --salvage -o"
+  salvage_junk   | "unpack log --salvage -o"
+}
+
+fn all_files() -> Map<Text, List<u8>> { scenarios.main_host().edit_disk(disk => disk.files) }
+
+test "a command whose output's name is taken says so, and changes nothing" with scenarios {
+  with_tool(() => {
+    write_file("cut.cel", concat([bytes_of("log.cel"), "CEL2"]))
+    write_file("empty", "")
+    write_file("folder/file", "kept")
+    before = all_files()
+    name = each("log", "./log.cel", "cut.cel", "empty", "folder", "folder/file")
+    refused = run_command("{each(Writer.all).arguments} {name}")
+    expect refused.exit_code == 2 and refused.stdout == "" and refused.stderr.lines().size == 1
+    expect refused.stderr.contains("already exists") and all_files() == before
+  })
+}
+
+test "a file that appears while a command runs isn't replaced" with scenarios {
+  with_tool(() => {
+    write_file("cut.cel", concat([bytes_of("log.cel"), "CEL2"]))
+    writer = each(Writer.pack, Writer.unpack, Writer.salvage_cut)
+    before = all_files()
+    operation = each(1..=40)
+    (ended, was_free) = sim.pause_at_file_operation(
+      operation,
+      1m,
+      () => run_command("{writer.arguments} new"),
+      _ => {
+        is_free = read_file_bytes("new") is none
+        if is_free { write_file("new", "mine") }
+        is_free
+      },
+    )
+
+    if operation == 40 { expect was_free is none }  // So no operation was left out.
+    if was_free == true {
+      expect read_file("new") == "mine" and all_files().size == before.size + 1
+      expect ended.exit_code == 2 and ended.stderr.contains("already exists")
+    }
   })
 }
 
