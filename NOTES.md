@@ -10,7 +10,6 @@
 - **May the format change to keep rule 6?** It's taken that it may. The first version's frames didn't say which archive they were from, so some losses couldn't be noticed. New archives have 4 more bytes a block. Old ones still unpack, but the first version of the program can't read new ones.
 - **Should there be a command that adds to an archive?** Archives are joined with `cat`, and none knows its neighbors. So if a whole one is lost, repeated or moved, `unpack` still succeeds, against rule 6. That includes a file that's cut off just where one was added. And if a log ends without a newline, the next log's first line runs on from its last. A command that adds could number the blocks through the whole file, and warn of an unfinished line.
 - **Should `--salvage` read around a bad sector?** If the card can't read part of an archive, `unpack` exits with 2 and gives nothing. The archive has to be copied first, by a tool that goes on past errors. The alternative is to read it in pieces, and count those that fail as damage.
-- **Should `unpack -o` refuse to replace a file?** It replaces one, even another archive, and with `--salvage` it may put part of a log in place of a whole one. The alternative is to refuse, as `pack` does.
 - **Will archives come from strangers?** It's taken that they won't, so there's no limit on a line's length, or on memory. A forged block can hold names that are some 300 times its size.
 
 ## Rules that must always hold
@@ -20,6 +19,7 @@
 4. The queue of pending expectations never holds more than its fixed size.
 5. An event that comes when it's expected costs only a few bits, whatever came in between.
 6. If the card damages my archive, I'm told so, and I'm never given wrong events.
+7. No command replaces or changes a file that I already have.
 
 ## Other rules
 - A time is `YYYY-MM-DD`, a `T` or a space, and `HH:MM:SS`, and may go on with up to nine decimal places and a `Z` or an offset. A line that starts any other way, even with a leap second, is kept as text, and `pack` says how many there were.
@@ -36,6 +36,6 @@
 - If archives were joined, losing, repeating or moving a whole one of them isn't noticed. Losing a part of one is, since each block has a 32-bit id of its archive. Archives from the first version have no id, so the start of one and the end of another with as many blocks pass for a whole one. Unpacking them and packing them again mends that.
 - A block that matches its checksum and can't be decoded, as a forged one may, is reported as damaged. Without `--salvage` that ends the run, and the blocks before it have been printed by then.
 - If `pack` can't print its summary, it exits with 2, though the archive has been saved.
-- `unpack -o` replaces an existing file, unless that's the archive or no block could be salvaged.
+- `unpack -o` looks at its name before it reads the archive, and refuses even a link, a pipe or a device. If another run is still writing that name, it says that it's busy, and exits with 2. If no block could be salvaged, it makes no file.
 - The bits that `explain` shows for an event include its finer digits, and any change in how times are written.
 - In a rule, `explain` shows only the first and last 100 bytes of a device and value that are longer than 200.

@@ -1,6 +1,8 @@
 // The command line, and all reading and writing of files.
 import cli
 import cores
+import file_changes
+import file_details
 import io
 import parallel
 import system
@@ -11,7 +13,15 @@ import ./reports
 import ./samples
 
 // No command replaces, changes or removes a file. It can only save one under a name that's free.
-claim never uses files except [files.read, io.save_new]
+claim never uses files except [
+  files.read,
+  io.save_new,
+  file_details.with_parent,
+  file_changes.save_many,
+  file_changes.SaveBatch.stage,
+]
+
+claim before file_changes.SaveBatch.stage(_, _, _, options, _) { options.overwrite is :nothing }
 
 // Compresses a household's log, which has lines such as: 2027-01-08T17:04:05 hall_light off
 type Command =
@@ -26,7 +36,7 @@ Command is cli.Cli
 type Days = Int where 0 <= it <= 2_900_000
 
 data UnpackOptions {
-  out: cli.File?,  // write the log to this file, and not to standard output
+  out: cli.File?,  // write the log to this new file, and not to standard output
   salvage: Bool,   // if the archive is damaged, give back the blocks that aren't
 }
 
@@ -38,17 +48,7 @@ data ExplainOptions {
 
 ExplainOptions is cli.Cli
 
-type Refusal = archive_exists | output_is_archive
-
-Refusal is Shown {
-  fn text(self) -> LogLine {
-    match self {
-      :archive_exists => "that archive already exists, and is never replaced"
-      :output_is_archive => "the output would replace the archive"
-    }
-  }
-}
-
+data ArchiveExists {}
 data Faults { all: List<Fault> }
 
 data Total {
@@ -71,7 +71,7 @@ fn Total.add(edit self, packed: blocks.Packed, offset: Size) {
 }
 
 fn pack(log: Path?, archive_path: Path) {
-  if io.exists(archive_path) { fail Refusal.archive_exists }
+  if io.exists(archive_path) { fail ArchiveExists {} }
 
   var (total, input) = cores.fold_stream(
     io.reader_or_stdin(log),
@@ -163,7 +163,7 @@ fn unpack(archive_path: Path, out: Path?, salvage: Bool) {
     }
   }
 
-  if out is some(path) and io.is_same_file(path, archive_path) { fail Refusal.output_is_archive }
+  if out is some(path) and io.exists(path) { fail io.error(path, :exists) }
 
   archive = io.read(archive_path)
   scan = archives.scan(archive)
@@ -222,7 +222,7 @@ fn convert_blocks(
   claim if succeeds { faults.is_empty() }
 
   var skipped = List<Fault>()
-  io.save_or_print(out, add => {
+  save_new_or_print(out, add => {
     for batch in frames.chunks(2 * cores.count()) {
       texts = parallel.map(batch, frame => some(convert(frame)) catch _ { none })
       for index, text in texts {
@@ -236,11 +236,23 @@ fn convert_blocks(
       }
     }
 
-    // If there was nothing to salvage, the file is left as it was.
+    // If there was nothing to salvage, no file is made.
     if skipped.size == frames.size { refuse(faults + skipped) }
   })
 
   refuse(faults + skipped)
+}
+
+fn save_new_or_print<E>(out: Path?, fill: fn(fn([u8]) fails io.Error) fails E | io.Error) {
+  if out is some(path) { save_new_with(path, fill) } else { io.with_stdout(fill) }
+}
+
+// Like `io.save_new`, but a piece at a time, since a log may not fit in memory.
+fn save_new_with<E>(path: Path, fill: fn(fn([u8]) fails io.Error) fails E | io.Error) {
+  only_if_new = file_changes.SaveOptions { mode: 0o666, overwrite: :nothing }
+  file_details.with_parent(path, (folder, name) => {
+    file_changes.save_many((edit batch) => batch.stage(folder, name, only_if_new, fill))
+  })
 }
 
 fn run(command: Command) {
@@ -262,7 +274,7 @@ fn main() -> u8 {
         for fault in faults.all { _ = io.report(1, "celog: {fault}") }
         1
       }
-      Refusal(refusal) => io.report(2, "celog: {refusal}")
+      ArchiveExists(_) => io.report(2, "celog: that archive already exists, and is never replaced")
       io.Error(error) => io.report(2, "celog: {error}")
     }
   }

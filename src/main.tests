@@ -50,7 +50,7 @@ test "an archive is never replaced" with scenarios {
     expect run_command("pack other log.cel")
       == failure(2, "that archive already exists, and is never replaced")
     expect run_command("unpack log.cel -o ./log.cel")
-      == failure(2, "the output would replace the archive")
+      == failure(2, "\"./log.cel\": it already exists")
     expect bytes_of("log.cel") == before
   })
 }
@@ -124,9 +124,9 @@ test "a damaged archive gives no events" with scenarios {
     var archive = bytes_of("log.cel")
     archive[20] ^= 1
     write_file("bad.cel", archive)
-    expect run_command("unpack bad.cel -o other")
+    expect run_command("unpack bad.cel -o back")
       == failure(1, "the block at byte 0 is damaged or missing")
-    expect read_file("other") == "2027-01-09 08:00:00,bell,ring\r\n"
+    expect read_file("back") is none
 
     write_file("forged.cel", archives.join([[1, 2, 3]]))
     expect run_command(
@@ -148,6 +148,7 @@ table Concurrent | arguments: Str {
   pack           | "pack log new.cel"
   pack_other     | "pack other new.cel"
   unpack         | "unpack new.cel"
+  unpack_to_file | "unpack log.cel -o new.cel"
 }
 
 test "two commands at once act as if one ran after the other" (
@@ -158,7 +159,7 @@ test "two commands at once act as if one ran after the other" (
 }
 
 test "whatever fails, a file is whole or isn't there" with scenarios {
-  with_tool(() => check_all_or_nothing(each("pack log new.cel", "unpack log.cel -o other")))
+  with_tool(() => check_all_or_nothing(each("pack log new.cel", "unpack log.cel -o back")))
 }
 
 test "the sample household's log comes back" with scenarios {
@@ -213,12 +214,12 @@ test "salvage goes on past a block that matches its checksum and can't be decode
     refusal = failure(1, "the block at byte {good.size} is damaged or missing")
     expect run_command("unpack bad.cel --salvage -o back") == refusal
     expect read_file("back") == evening + evening
-    expect run_command("unpack bad.cel -o other") == refusal
+    expect run_command("unpack bad.cel -o new") == refusal
 
-    // A file isn't replaced if nothing can be salvaged.
+    // No file is made if nothing can be salvaged.
     write_file("forged.cel", forged)
-    expect run_command("unpack forged.cel --salvage -o other").exit_code == 1
-    expect read_file("other") == "2027-01-09 08:00:00,bell,ring\r\n"
+    expect run_command("unpack forged.cel --salvage -o new").exit_code == 1
+    expect read_file("new") is none
   })
 }
 

@@ -59,6 +59,21 @@ for command in "pack log saved.cel" "unpack log.cel" "explain log.cel" "sample 1
 done
 cmp saved.cel log.cel
 
+# A new file can be in any folder, and has the usual permissions.
+mkdir folder
+expect_exit 0 "$PROGRAM" unpack log.cel -o "$PWD/folder/back"
+cmp folder/back log
+[ "$(stat -c %a folder/back)" = "$(stat -c %a log)" ]
+
+# A name is taken even if it's a link that leads nowhere, a pipe or a device.
+ln -s nowhere link
+mkfifo pipe
+for name in link pipe /dev/null; do
+  expect_exit 2 timeout 30 "$PROGRAM" unpack log.cel -o "$name"
+  expect_text err "already exists"
+done
+[ ! -e nowhere ]
+
 expect_exit 1 "$PROGRAM" unpack log
 expect_text err "isn't an archive"
 
