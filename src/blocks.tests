@@ -131,6 +131,62 @@ test "a timer's event costs under 4 bits beside a hub that reports on each minut
   expect (pack(log_of(entries)).block.size - without_lights) * 8 < 4 * 200
 }
 
+type Second = Int where 0 < it < 60
+type Readings = Int where 1 <= it <= 100_000
+
+// Reports one of its readings, at random, at this second of each minute.
+data Meter { second: Second, readings: Readings }
+
+// A light that goes off two minutes after each of three motions a day, and heating that comes on at
+// six, beside some meters.
+fn metered_log(days: Size, meters: [Meter], seed: u8 = 0) -> List<u8> {
+  var entries = List<(Int, Text)>(), rng = random.new(seed)
+  for day in 0..days {
+    entries.push(((day * 24 + 6) * 3600, "heating on"))
+    for hour in [8, 13, 18] {
+      motion = (day * 24 + hour) * 3600 + rng.below(7200)
+      entries.push((motion, "hall_motion detected"))
+      entries.push((motion + 120, "hall_light off"))
+    }
+  }
+
+  for number, meter in meters {
+    for minute in 0..days * 1440 {
+      entries.push((minute * 60 + meter.second, "meter{number} {100 + rng.below(meter.readings)}"))
+    }
+  }
+
+  log_of(entries)
+}
+
+// Expects `explain --events` to name each of those events by its rule, at under 4 bits on average.
+fn expect_timer_and_habit(text: [u8]) {
+  listed = reports.trace(decode(pack(text).block))
+  for (event, rule) in [
+    ("hall_light off", "2m0s after hall_motion detected"),
+    ("heating on", "daily at 06:00:00"),
+  ] {
+    lines = listed.lines().filter(line => line.contains(" {event}  <- "))
+    expect lines.size == text.utf8_lossy().count(event) and lines.all(line => line.ends_with(rule))
+    expect lines.sum(line => bits_of(line)) < 4.0 * F64(lines.size)
+  }
+}
+
+fn bits_of(line: Str) -> F64 {
+  line.words().first()?.to_float() else panic("each line starts with its bits")
+}
+
+test "a timer and a habit are found beside a meter with hundreds of readings" {
+  set_time_limit(120s)
+  expect_timer_and_habit(metered_log(60, [Meter { second: 7, readings: each(300, 200, 1000) }]))
+}
+
+test "a timer and a habit are found beside meters whose readings could fill a block with rules" {
+  set_time_limit(120s)
+  meters = [7, 18, 29].map(second => Meter { second, readings: 10 })
+  expect_timer_and_habit(metered_log(10, meters))
+}
+
 // This weighs the whole block, so no part of an event's cost can be left out.
 test "a timer's event costs under 4 bits, however finely it and a steady hub tell the time" (
   hub: logs.Tick,
@@ -159,9 +215,7 @@ test "the bits that are listed for the events add up to what they add to the blo
   contents = decode(block)
   bare = Log { wording: logs.Wording { ..contents.log.wording, spellings: [] }, events: [] }
   added = F64(8 * (block.size - encode(bare, contents.rules).size))
-  listed = reports.trace(contents)
-    .lines()
-    .sum(line => line.words().first()?.to_float() else panic("each line starts with its bits"))
+  listed = reports.trace(contents).lines().sum(line => bits_of(line))
 
   // Each of a block's two parts is rounded to 32 bits, and it has a count of lines and a size.
   // Each event's bits are rounded to two places.
