@@ -187,6 +187,18 @@ test "a timer and a habit are found beside meters whose readings could fill a bl
   expect_timer_and_habit(metered_log(10, meters))
 }
 
+test "a habit costs under 4 bits beside a meter whose next reading is expected too" {
+  expect_timer_and_habit(metered_log(20, [Meter { second: 7, readings: each(1, 2) }]))
+}
+
+test "a timer and a habit cost under 4 bits beside eight meters that report together" {
+  set_time_limit(120s)
+  expect_timer_and_habit(metered_log(10, List.filled(8, Meter {
+    second: 7,
+    readings: each(1, 300),
+  })))
+}
+
 // This weighs the whole block, so no part of an event's cost can be left out.
 test "a timer's event costs under 4 bits, however finely it and a steady hub tell the time" (
   hub: logs.Tick,
