@@ -199,6 +199,65 @@ test "a timer and a habit cost under 4 bits beside eight meters that report toge
   })))
 }
 
+type Seconds = List<Second> where 1 <= it.size <= 6
+
+table Variety | readings: Readings {
+  steady      | 1
+  two         | 2
+  hundreds    | 300
+  countless   | 100_000
+}
+
+// A meter with tens of readings takes far longer to pack, so that's left to the next test.
+test "a timer and a habit cost under 4 bits, whenever the meters report" (
+  seconds: Seconds,
+  are_together: Bool,
+  variety: Variety,
+  seed: u8,
+) {
+  set_time_limit(120s)
+  meters = seconds.map(second => Meter {
+    second: if are_together { seconds[0] } else { second },
+    readings: variety.readings,
+  })
+
+  expect_timer_and_habit(metered_log(10, meters, seed))
+}
+
+type Magnitude = Int where 0 <= it <= 9
+type Magnitudes = List<Magnitude> where 1 <= it.size <= 40
+type SceneCount = Int where 1 <= it <= 4
+
+// The meters share 12,000 reports in a month, and each has up to 512 readings. A lamp goes through
+// its scenes after each motion.
+test "whatever meters there are, each other device's rules are proposed" (
+  magnitudes: Magnitudes,
+  scenes: SceneCount,
+  seed: u8,
+) {
+  set_time_limit(120s)
+  var entries = List<(Int, Text)>(), rng = random.new(seed)
+  for day in 0..30 {
+    motion = day * 86_400 + rng.between(8 * 3600, 20 * 3600)
+    entries.push((day * 86_400 + 6 * 3600, "heating on"))
+    entries.push((motion, "motion 1"))
+    for scene in 1..=scenes { entries.push((motion + 120 * scene, "lamp {scene}")) }
+  }
+
+  for beat in 0..12_000 {
+    meter = beat % magnitudes.size
+    entries.push((beat * 216 + 7, "meter{meter} {rng.below(1 << magnitudes[meter])}"))
+  }
+
+  log = logs.parse(log_of(entries))
+  proposed = mining.propose(Household.of(log.wording), log.events)
+  effects = proposed
+    .filter(rule => rule.spread == 0)
+    .map(rule => log.wording.kinds[rule.effect].utf8_lossy())
+  expect effects.has(" heating on\n")
+  for scene in 1..=scenes { expect effects.has(" lamp {scene}\n") }
+}
+
 // This weighs the whole block, so no part of an event's cost can be left out.
 test "a timer's event costs under 4 bits, however finely it and a steady hub tell the time" (
   hub: logs.Tick,
