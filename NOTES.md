@@ -5,7 +5,6 @@
 - **How few is "a few bits"?** It's taken as under 4 on average for an event that a timer causes, in a log of whole seconds. Digits that are only jitter can't be predicted, and cost about 3.3 bits each.
 - **Is a new format worth it, to keep rule 5 in every log?** It's taken that it isn't. These cases miss it, and `explain` shows what they cost:
   - A meter writes a new reading on each minute. The block is smallest if it's predicted to the minute, so a timer's event costs about 11 bits.
-  - A meter has over 256 readings that are each commoner than a light. That light's timer isn't sought, and its events are surprises.
   - More than three habits are due together, in a changing order. Only the next three are asked about before their windows open, so the first to come may be a surprise.
 - **May the format change to keep rule 6?** It's taken that it may. The first version's frames didn't say which archive they were from, so some losses couldn't be noticed. New archives have 4 more bytes a block. Old ones still unpack, but the first version of the program can't read new ones.
 - **Should there be a command that adds to an archive?** Archives are joined with `cat`, and none knows its neighbors. So if a whole one is lost, repeated or moved, `unpack` still succeeds, against rule 6. That includes a file that's cut off just where one was added. And if a log ends without a newline, the next log's first line runs on from its last. A command that adds could number the blocks through the whole file, and warn of an unfinished line.
@@ -27,7 +26,7 @@
 - `pack` takes a log file as it was when it was opened. Lines that are added meanwhile aren't in the archive.
 - Delays and habits follow the clock as it's written, and ignore its offset.
 - Times are predicted to the minute, second, tenth, hundredth or millisecond, starting with the coarsest that nine in ten of a block's times fit. Finer digits are stored as they are. If any times have them, the block is also packed to suit those, and the smallest is kept.
-- Each block learns by itself, so a rule has to pay for itself in each block that has it. A block has at most 128 rules, of which at most 32 are habits. They're sought among its 256 commonest pairs of device and value, with delays of under two days. Anything else is stored as a surprise.
+- A rule has to pay for itself in each block that has it. For the limit on rules, a rule belongs to its effect's device. A pair of device and value that comes under four times in a block isn't searched, and takes no turn.
 - A block in which most lines have no time isn't searched for rules.
 - A pairing counts from the last of its causes: each new cause starts the wait again. Its effect ends the wait, even if it comes early.
 - When the queue is full, the expectation that closes last is forgotten.

@@ -8,8 +8,12 @@ import ./queues
 import ./rules { Rule, Trigger }
 import ./timelines { Cost, Household }
 
-// The work grows with the square of the number of kinds, so only the commonest are paired.
+// The work grows with the square of the number of kinds, so only some are paired.
 const max_kinds = 256
+
+// Each device's best few rules get a place before any device has more. Otherwise a meter could fill
+// the block with rules for pairs of its readings.
+const reserved_rules = 4
 
 // A rule takes about this much to store and to learn the odds of.
 const bits_per_rule = 100.0
@@ -37,20 +41,19 @@ data Lead { trigger: Trigger, origin: Ticks, trials: Size, delays: List<Delay>, 
 pub fn propose(household: Household, events: [Event]) -> List<Rule> {
   proved require household.has(events)
 
-  var by_kind = List.filled(min(household.device_by_kind.size, max_kinds), List<Occurrence>())
+  var by_kind = List.filled(household.device_by_kind.size, List<Occurrence>())
   surprise_costs = timelines.costs(household, [], events)
   for index, cost in surprise_costs {
     event = events[index]
-    if event.kind < by_kind.size {
-      by_kind[event.kind].push(Occurrence { index, time: event.time, bits: cost.bits })
-    }
+    by_kind[event.kind].push(Occurrence { index, time: event.time, bits: cost.bits })
   }
 
+  searched = kinds_to_search(household, by_kind)
   day = household.tick.per_day()
   days = events.chunks_by(event => event.time / day).size
   var proposals = List<(Rule, F64)>()
-  for effect, effects in by_kind {
-    if effects.size < min_hits { continue }
+  for effect in searched {
+    effects = by_kind[effect]
     var leads = List<Lead>()
 
     // Days are also counted from noon, for a habit that straddles midnight.
@@ -60,7 +63,8 @@ pub fn propose(household: Household, events: [Event]) -> List<Rule> {
       }
     }
 
-    for cause, causes in by_kind {
+    for cause in searched {
+      causes = by_kind[cause]
       delays = delays_between(causes, effects, 2 * day)
       if lead_of(:after(Kind(cause)), 0, causes.size, delays) is some(lead) { leads.push(lead) }
     }
@@ -69,7 +73,29 @@ pub fn propose(household: Household, events: [Event]) -> List<Rule> {
   }
 
   proposals.sort_by(proposal => -proposal.1)
-  screen(household, first_that_fit(proposals.map(proposal => proposal.0)), events, surprise_costs)
+  fitting = those_that_fit(household, proposals.map(proposal => proposal.0))
+  screen(household, fitting, events, surprise_costs)
+}
+
+// Returns the commonest kinds, which are numbered first. They may all be one meter's readings, so
+// it adds those that come first when the devices take turns to name their commonest.
+fn kinds_to_search(household: Household, by_kind: [List<Occurrence>]) -> List<Int> {
+  frequent =
+    List.filled_by(by_kind.size, kind => kind).filter(kind => by_kind[kind].size >= min_hits)
+  turns = earlier_counts(household.device_by_kind)
+  in_turn = frequent.sorted_by(kind => turns[kind])
+  frequent.filter(kind => kind < max_kinds or in_turn.first_items(max_kinds).has(kind))
+}
+
+// Returns how many times each device has come up earlier in the list.
+fn earlier_counts(devices: [u32]) -> List<Int> {
+  var so_far = Map<u32, Int>(), counts = List<Int>()
+  for device in devices {
+    counts.push(so_far.get(device) else 0)
+    so_far.increment(device)
+  }
+
+  counts
 }
 
 // Tries all the rules together, and drops those whose events came out hardly cheaper. Among many
@@ -97,16 +123,19 @@ fn screen(
   }
 }
 
-// The agenda has room for only so many habits.
-fn first_that_fit(proposed: [Rule]) -> List<Rule> {
-  var fitting = List<Rule>(), habits = 0
-  for rule in proposed {
-    if rule.trigger is :daily { habits += 1 }
-    if rule.trigger is :after(_) or habits <= queues.capacity { fitting.push(rule) }
+// Takes the most promising first, and keeps that order. The agenda has room for only so many
+// habits.
+fn those_that_fit(household: Household, proposed: [Rule]) -> List<Rule> {
+  ranks = earlier_counts(proposed.map(rule => household.device_by_kind[rule.effect]))
+  indexes = List.filled_by(proposed.size, index => index)
+  var fitting = List<Int>(), habits = 0
+  for index in indexes.sorted_by(index => ranks[index] >= reserved_rules) {
+    trigger = proposed[index].trigger
+    if trigger is :daily { habits += 1 }
+    if trigger is :after(_) or habits <= queues.capacity { fitting.push(index) }
   }
 
-  fitting.truncate(rules.max_rules)
-  fitting
+  fitting.first_items(rules.max_rules).sorted().map(index => proposed[index])
 }
 
 fn lead_of(trigger: Trigger, origin: Ticks, trials: Size, take delays: List<Delay>) -> Lead? {

@@ -65,6 +65,27 @@ test "a daily habit is found, even one that straddles midnight" {
   expect proposed.has(Rule { trigger: :daily, effect: 1, earliest: usual - 2, spread: 4 })
 }
 
+// Takes each device's number of values and how often each comes, with the commonest first.
+fn searched_among(devices: [(Size, Size)]) -> List<Int> {
+  var device_by_kind = List<u32>(), by_kind = List<List<Occurrence>>()
+  for device, (values, count) in devices {
+    device_by_kind.grow_by(values, u32(device))
+    by_kind.grow_by(values, List.filled(count, Occurrence { index: 0, time: 0, bits: 0.0 }))
+  }
+
+  kinds_to_search(Household { tick: :second, device_by_kind }, by_kind)
+}
+
+test "beside a meter, both values of 127 other devices are searched" {
+  searched = searched_among([(1000, 9)] + List.filled(127, (2, 4)))
+  expect searched == List.filled_by(256, kind => kind) + List.filled_by(254, kind => 1000 + kind)
+}
+
+test "rare devices don't keep a common one's values from being searched" {
+  searched = searched_among([(20, 9)] + List.filled(1000, (1, each(3, 4))))
+  expect searched[..20] == List.filled_by(20, kind => kind) and searched.size <= 512
+}
+
 test "the fullest window is as full as any" (ticks: List<u8>, width: u8) {
   delays = ticks.sorted().map(each => Delay { ticks: each, occurrence: 0, bits: 0.0 })
   (first, end) = fullest_window(delays, Int(width) + 1)
