@@ -31,13 +31,24 @@ test "a changed block doesn't cause a panic" (
   }
 }
 
+// Any change to the odds or to what's asked changes the format, and older blocks still have to be
+// read as they were written.
+
 // Packed by the first version: a heading, four weeks of the sample, and two lines in other styles.
-// Any change to the odds or to what's asked changes the format, and needs a new magic number.
 const four_weeks: [u8] = embed "../test/four_weeks.cel"
 
 test "an archive from the first version still unpacks" {
   text = unpack(archives.scan(four_weeks).frames[0].block)
   expect text.size == 314_968 and crc.crc32(0, text) == 0xec63ad70
+}
+
+// Packed with pairings asked about first, and before a comma could start a fraction: twenty days of
+// two meters, a timer and a habit, and then four lines with commas and dots.
+const pairings_first: [u8] = embed "../test/pairings_first.cel"
+
+test "an archive that asks about its pairings first still unpacks" {
+  text = unpack(archives.scan(pairings_first).frames[0].block)
+  expect text.size == 1_762_130 and crc.crc32(0, text) == 0x7de404d4
 }
 
 test "the checks on a packed block refuse other text, other events and other rules" {
