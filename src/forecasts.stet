@@ -1,9 +1,9 @@
 // Names an event as one of the pending expectations.
 //
-// The pairings are asked about in the order that they close, and then the habits: "is it this
-// one?". A yes is followed by where in its window the event came. Each answer has odds of its own
-// for the rule's situation, so a no for something that isn't due yet costs next to nothing.
-import ./logs { Event, Kind, Ticks }
+// They're asked about in the order that they close: "is it this one?". A yes is followed by where
+// in its window the event came. Each answer has odds of its own for the rule's situation, so a no
+// for something that isn't due yet costs next to nothing.
+import ./logs { Event, Format, Kind, Ticks }
 import ./odds { Odds }
 import ./outlooks { Outlook }
 import ./queues { Expectation }
@@ -30,6 +30,7 @@ type RuleState {
 
 pub type Forecast {
   pub readonly outlook: Outlook,
+  format: Format,
   states: List<RuleState>,
   newest_rule_by_effect: List<Size>,
 }
@@ -53,7 +54,12 @@ pub type Naming =
   // it.
   | surprise(deadline: Int)
 
-pub fn Forecast.new(rules: [Rule], kind_count: Size, day: logs.TicksPerDay) -> Forecast {
+pub fn Forecast.new(
+  rules: [Rule],
+  kind_count: Size,
+  day: logs.TicksPerDay,
+  format: Format,
+) -> Forecast {
   proved require every rule in rules { rule.fits(kind_count, day) }
   claim never panics
   claim result.outlook.rules == rules and result.outlook.day == day and result.outlook.seen == []
@@ -61,6 +67,7 @@ pub fn Forecast.new(rules: [Rule], kind_count: Size, day: logs.TicksPerDay) -> F
 
   Forecast {
     outlook: Outlook(rules, kind_count, day),
+    format,
     states: List.filled(rules.size, RuleState {}),
     newest_rule_by_effect: List.filled(kind_count, 0),
   }
@@ -95,24 +102,31 @@ pub fn Forecast.name<C: Coder>(edit self, edit coder: C, past: Surprises, event:
 
   claim identical(@outlook, old @outlook)
 
-  var deadline = Int.max_value()
-  for index in 0..@outlook.queue.pending.size {
+  // These count the pairings and the habits that have had their turn.
+  var pairings = 0, habits = 0, deadline = Int.max_value()
+  while pairings + habits < @outlook.queue.pending.size + @outlook.agenda.pending.size {
+    invariant 0 <= pairings <= @outlook.queue.pending.size
+      and 0 <= habits <= @outlook.agenda.pending.size
     invariant if C.is_writer and event.time >= past.last.time {
-      every asked in 0..index { not @outlook.queue.pending[asked].is_met_by(event) }
+      every asked in 0..pairings { not @outlook.queue.pending[asked].is_met_by(event) }
     }
 
-    if @ask(edit coder, past, @outlook.queue.pending[index], event, edit deadline) is some(naming) {
-      return naming
-    }
-  }
-
-  for index in 0..@outlook.agenda.pending.size {
-    habit = @outlook.agenda.pending[index]
-    if index >= habits_ahead and habit.opens > past.last.time { continue }
-    if @ask(edit coder, past, habit, event, edit deadline) is some(naming) { return naming }
+    is_habit = @is_habit_next(pairings, habits)
+    next = if is_habit { @outlook.agenda.pending[habits] } else { @outlook.queue.pending[pairings] }
+    if is_habit { habits += 1 } else { pairings += 1 }
+    if is_habit and habits > habits_ahead and next.opens > past.last.time { continue }
+    if @ask(edit coder, past, next, event, edit deadline) is some(naming) { return naming }
   }
 
   :surprise(deadline)
+}
+
+// A habit goes first in a tie. It can learn that a meter's reading comes just before it, but a rule
+// for that reading can't learn which minute of the day the habit comes first in.
+inline fn Forecast.is_habit_next(self, pairings: Size, habits: Size) -> Bool {
+  pairing = @outlook.queue.pending.get(pairings) else return true
+  habit = @outlook.agenda.pending.get(habits) else return false
+  @format is :soonest_first and habit.closes <= pairing.closes
 }
 
 spec fn allows(expectation: Expectation, kind: Kind, time: Int) -> Bool {

@@ -29,12 +29,17 @@ pub fn Tick.latest_time(self) -> Ticks { stamps.max_millis / @millis }
 // What it takes, beside an event, to write its time as the log had it.
 pub data Spelling { style: u32, nanos_past_tick: Size }
 
+// How a block's events are named. Older blocks ask about every pairing before any habit. They're
+// read, but not written.
+pub type Format = pairings_first | soonest_first
+
 // All of a log but its events.
 pub data Wording {
   tick: Tick,
   kinds: List<List<u8>>,      // The commonest is first.
   styles: List<Style?>,       // None is for a line with no time.
   spellings: List<Spelling>,  // There's one for each event.
+  format: Format = :soonest_first,
 }
 
 pub data Log { wording: Wording, events: List<Event> }

@@ -1,13 +1,13 @@
 // Stores a log's rules, and then names each of its events as expected or as a surprise.
 import ./forecasts { Forecast }
-import ./logs { Event, Tick, Ticks }
+import ./logs { Event, Format, Tick, Ticks }
 import ./outlooks
 import ./range_coder { Coder, Damaged, Decoder, Encoder }
 import ./rules { Rule }
 import ./surprises { Surprises }
 
 // What the encoder and the decoder both know before the first event.
-pub data Household { tick: Tick, device_by_kind: List<u32> }
+pub data Household { tick: Tick, device_by_kind: List<u32>, format: Format = :soonest_first }
 
 pub fn Household.of(wording: logs.Wording) -> Household {
   require wording.kinds.size < 1 << 32
@@ -16,7 +16,11 @@ pub fn Household.of(wording: logs.Wording) -> Household {
     and result.tick == wording.tick
     and result.device_by_kind.size == wording.kinds.size
 
-  Household { tick: wording.tick, device_by_kind: logs.devices_of(wording.kinds) }
+  Household {
+    tick: wording.tick,
+    device_by_kind: logs.devices_of(wording.kinds),
+    format: wording.format,
+  }
 }
 
 pub spec fn Household.is_valid(self) -> Bool {
@@ -136,7 +140,7 @@ fn start<C: Coder>(edit coder: C, household: Household, known_rules: [Rule]) -> 
   coded = rules.code_all(edit coder, known_rules, kind_count, household.tick.per_day())
   Model {
     latest_time: household.tick.latest_time(),
-    forecast: Forecast(coded, kind_count, household.tick.per_day()),
+    forecast: Forecast(coded, kind_count, household.tick.per_day(), household.format),
     surprises: Surprises(household.device_by_kind),
   }
 }

@@ -123,12 +123,22 @@ test "a habit that skips weekends costs under a bit, and produces nothing on the
   expect round_trip(hall, events, [morning_bell]) == events
 }
 
+test "a habit costs under a bit, before or after a sure event that's due in the same second" {
+  beat = Rule { trigger: :after(motion), effect: motion, earliest: 3600, spread: 0 }
+  beats = List.filled_by(100 * 24, hour => Event { time: hour * 3600, kind: motion })
+  bells = List.filled_by(100, number => Event { time: number * day + 7 * 3600, kind: bell })
+  events = each(beats + bells, bells + beats).sorted_by(event => event.time)
+  expected = costs(hall, [beat, morning_bell], events).filter(cost => cost.rule == 1)
+  expect expected.size == 100 and expected.sum(cost => cost.bits) < 100.0
+}
+
 type SmallKind = u32 where it < 3
 data SmallRule { cause: SmallKind?, effect: SmallKind, earliest: u8, spread: u8 }
 
 test "events read back the same under any rules, right or wrong" (
   small_rules: List<SmallRule>,
   steps: List<(i8, Bool, SmallKind)>,
+  format: Format,
 ) {
   known = small_rules.first_items(rules.max_rules).map(rule => Rule {
     trigger: if rule.cause is some(cause) { :after(cause) } else { :daily },
@@ -143,5 +153,5 @@ test "events read back the same under any rules, right or wrong" (
     events.push(Event { time, kind })
   }
 
-  expect round_trip(Household { ..hall, tick: :minute }, events, known) == events
+  expect round_trip(Household { ..hall, tick: :minute, format }, events, known) == events
 }

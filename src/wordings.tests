@@ -1,7 +1,7 @@
 import ./generated
 
-test "a wording reads back the same" (lines: List<generated.Line>, tick: Tick?) {
-  wording = logs.parse(generated.log_text(lines), tick).wording
+test "a wording reads back the same" (lines: List<generated.Line>, tick: Tick?, format: Format) {
+  wording = Wording { ..logs.parse(generated.log_text(lines), tick).wording, format }
   expect decode(encode(wording), wording.spellings.size) == wording
 }
 
