@@ -17,6 +17,10 @@ const waits = 32
 // Of the habits whose windows haven't opened, only the next few are asked about.
 const habits_ahead = 3
 
+// The chance that's given to something far off. It's asked about at each of a meter's readings, and
+// odds that had to learn to say no would cost more than a habit saves.
+const far_off_chance = 1
+
 // A window is halved up to this many times with odds, and what's left is stored as it is.
 const window_depth = 6
 
@@ -170,7 +174,13 @@ inline fn Forecast.ask<C: Coder>(
   edit state = @states[expectation.rule]
   edit broad = state.is_next_broadly[wait]
   is_met = expectation.is_met_by(event) & (event.time >= now)
-  if state.is_next[situation][wait].code_backed(edit broad, edit coder, is_met) {
+  is_next = if @format is :soonest_first and past.is_far_off(expectation.opens) {
+    coder.answer(far_off_chance, is_met)
+  } else {
+    state.is_next[situation][wait].code_backed(edit broad, edit coder, is_met)
+  }
+
+  if is_next {
     time = code_time(edit coder, edit state.halves, expectation, now, event.time)
     proof @outlook.pending_is_expected(expectation, time)
     return :expected(expectation.rule, expectation.effect, time)

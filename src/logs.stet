@@ -29,8 +29,8 @@ pub fn Tick.latest_time(self) -> Ticks { stamps.max_millis / @millis }
 // What it takes, beside an event, to write its time as the log had it.
 pub data Spelling { style: u32, nanos_past_tick: Size }
 
-// How a block's events are named. Older blocks ask about every pairing before any habit. They're
-// read, but not written.
+// How a block's events are named. Older blocks ask about every pairing before any habit, and take
+// no account of a device's pace. They're read, but not written.
 pub type Format = pairings_first | soonest_first
 
 // All of a log but its events.

@@ -1,5 +1,5 @@
 // Codes an event that nothing expected: its device, its value, and the gap since the last event.
-import ./logs { Event, Kind }
+import ./logs { Event, Kind, Ticks }
 import ./odds { Numbers, Odds }
 import ./range_coder { Coder, Damaged }
 
@@ -12,7 +12,15 @@ const width_depth = 6
 const max_gap_width = 49
 const leading_bits = 2
 
-type Device { kinds: List<Kind>, current: Kind }
+// After this many of a device's events, the gaps that have followed them are a guide to the next.
+const pace_known_after = 255
+
+type Device {
+  kinds: List<Kind>,
+  current: Kind,
+  seen: u8 = 0,
+  longest_gap: Ticks = 0,  // between one of its events and the next event of any device
+}
 
 type KindState {
   device: u32,
@@ -89,10 +97,23 @@ pub fn Surprises.observe(edit self, event: Event) {
   claim never panics
   claim @last == event and @kind_count() == (old self).kind_count()
 
+  edit previous = @devices[@kinds[@last.kind].device]
+  if previous.seen > 0 {
+    previous.longest_gap = max(previous.longest_gap, event.time - @last.time)
+  }
+
   edit device = @devices[@kinds[event.kind].device]
+  device.seen += u8(device.seen < pace_known_after)
   @kinds[device.current].successor = event.kind
   device.current = event.kind
   @last = event
+}
+
+// Whether another event is all but sure to come before this time, as the rest of a hub's readings
+// follow its first. The gap would have to be over twice the longest after the last event's device.
+pub inline fn Surprises.is_far_off(self, time: Int) -> Bool {
+  device = @devices[@kinds[@last.kind].device]
+  device.seen == pace_known_after and time > @last.time + 2 * device.longest_gap
 }
 
 // Whether an event of this kind would set its device to the value that it already has, when that

@@ -132,6 +132,22 @@ test "a habit costs under a bit, before or after a sure event that's due in the 
   expect expected.size == 100 and expected.sum(cost => cost.bits) < 100.0
 }
 
+test "a habit is still named after a meter falls silent, and is soon cheap again" {
+  var events = List<Event>()
+  for number in 0..30 {
+    for minute in 0..415 {
+      events.push(Event { time: number * day + minute * 60, kind: motion })
+    }
+
+    events.push(Event { time: number * day + 7 * 3600, kind: bell })
+  }
+
+  expected = costs(hall, [morning_bell], events).filter(cost => cost.rule == 0)
+  expect expected.size == 30 and expected[0].bits > 15.0
+  expect expected[1..].sum(cost => cost.bits) < 4.0 * 29.0
+  expect round_trip(hall, events, [morning_bell]) == events
+}
+
 type SmallKind = u32 where it < 3
 data SmallRule { cause: SmallKind?, effect: SmallKind, earliest: u8, spread: u8 }
 
