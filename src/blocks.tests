@@ -198,6 +198,12 @@ test "a timer and a habit are found beside meters whose readings could fill a bl
   expect_timer_and_habit(metered_log(10, meters))
 }
 
+test "a timer is found beside a meter whose readings could fill the queue after each hub report" {
+  set_time_limit(120s)
+  meters = [Meter { second: 7, readings: 1 }, Meter { second: 18, readings: 40 }]
+  expect_timer_and_habit(metered_log(10, meters))
+}
+
 test "a habit costs under 4 bits beside a meter whose next reading is expected too" {
   expect_timer_and_habit(metered_log(20, [Meter { second: 7, readings: each(1, 2) }]))
 }
