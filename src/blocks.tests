@@ -200,8 +200,9 @@ test "a timer and a habit are found beside meters whose readings could fill a bl
 
 test "a timer is found beside a meter whose readings could fill the queue after each hub report" {
   set_time_limit(120s)
-  meters = [Meter { second: 7, readings: 1 }, Meter { second: 18, readings: 40 }]
-  expect_timer_and_habit(metered_log(10, meters))
+  (count, readings) = each((1, 40), (8, 5))
+  meters = List.filled_by(count, number => Meter { second: 18 + number, readings })
+  expect_timer_and_habit(metered_log(10, meters + [Meter { second: 7, readings: 1 }]))
 }
 
 test "a habit costs under 4 bits beside a meter whose next reading is expected too" {

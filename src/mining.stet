@@ -4,7 +4,8 @@
 // came between, and the time of day. It proposes the window of delays that saves most, sets aside
 // the events that this explains, and looks again.
 import ./logs { Event, Kind, Ticks }
-import ./queues
+import ./outlooks { Outlook }
+import ./queues { Expectation }
 import ./rules { Rule, Trigger }
 import ./timelines { Cost, Household }
 
@@ -73,7 +74,8 @@ pub fn propose(household: Household, events: [Event]) -> List<Rule> {
   }
 
   proposals.sort_by(proposal => -proposal.1)
-  fitting = those_that_fit(household, proposals.map(proposal => proposal.0))
+  var fitting = those_that_fit(household, proposals.map(proposal => proposal.0))
+  while crowding_rule(household, fitting, events) is some(index) { _ = fitting.remove(index) }
   screen(household, fitting, events, surprise_costs)
 }
 
@@ -136,6 +138,33 @@ fn those_that_fit(household: Household, proposed: [Rule]) -> List<Rule> {
   }
 
   fitting.first_items(rules.max_rules).sorted().map(index => proposed[index])
+}
+
+// A full queue forgets what closes last, so a rule for each of a meter's readings could keep a
+// longer timer from ever being expected. Returns the least promising of the rules that have most
+// rivals in a full queue, or none if no rule has any there.
+fn crowding_rule(household: Household, proposed: [Rule], events: [Event]) -> Size? {
+  proved require household.has(events)
+  require household.allows(proposed)
+
+  var outlook = Outlook(proposed, household.device_by_kind.size, household.tick.per_day())
+  for event in events {
+    outlook.observe(event)
+    pending = outlook.queue.pending
+    if pending.size < queues.capacity { continue }
+    rivalry =
+      pending.map(each => (pending.count(other => are_rivals(household, each, other)), each.rule))
+    if rivalry.max() is some((rivals, rule)) and rivals > 0 { return rule }
+  }
+
+  none
+}
+
+// Whether they expect different values of one device at the same time.
+fn are_rivals(household: Household, a: Expectation, b: Expectation) -> Bool {
+  a.effect != b.effect
+    and household.device_by_kind[a.effect] == household.device_by_kind[b.effect]
+    and max(a.opens, b.opens) <= min(a.closes, b.closes)
 }
 
 fn lead_of(trigger: Trigger, origin: Ticks, trials: Size, take delays: List<Delay>) -> Lead? {
