@@ -297,6 +297,18 @@ test "a timer's event costs under 4 bits, however finely it and a steady hub tel
   expect (with_lights - pack(log_in_millis(entries)).block.size) * 8 < 4 * 200
 }
 
+test "a log with a comma before each fraction learns its timers" {
+  var entries = List<(Int, Text)>(), rng = random.new(5)
+  for hour in 0..200 {
+    motion = hour * 3_600_000 + rng.below(3_000_000)
+    entries.push((motion, "hall_motion detected"))
+    entries.push((motion + 120_000, "hall_light off"))
+  }
+
+  summary = reports.summary(decode(pack(log_in_millis(entries).replace(".", ",")).block))
+  expect summary.contains("hall_light off <- 2m0s after hall_motion detected\n")
+}
+
 test "the bits that are listed for the events add up to what they add to the block" (
   lines: List<generated.Line>,
 ) {
