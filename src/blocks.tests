@@ -309,6 +309,29 @@ test "a log with a comma before each fraction learns its timers" {
   expect summary.contains("hall_light off <- 2m0s after hall_motion detected\n")
 }
 
+type FractionSize = Int where 1 <= it <= 9
+
+test "a log learns the same rules with commas as with dots, and packs as small" (
+  places: FractionSize,
+  zone: generated.Zone,
+  has_tabs: Bool,
+  seed: u8,
+) {
+  var dotted = "", rng = random.new(seed)
+  for day in 0..7 {
+    fraction = rng.below(1_000_000_000).zero_pad(9)
+    for line in samples.day_of_log(day).utf8_lossy().lines() {
+      gap = if has_tabs { "\t" } else { " " }
+      dotted.add("{line[..19]}.{fraction[..places]}{zone.text}{gap}{line[20..]}\n")
+    }
+  }
+
+  with_commas = dotted.replace(".", ",")
+  (dots, commas) = (pack(dotted).block, pack(with_commas).block)
+  expect decode(commas).rules == decode(dots).rules and decode(dots).rules.size >= 3
+  expect (commas.size - dots.size).abs() <= 4 and unpack(commas) == with_commas.bytes
+}
+
 test "the bits that are listed for the events add up to what they add to the block" (
   lines: List<generated.Line>,
 ) {

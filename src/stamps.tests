@@ -29,6 +29,36 @@ test "what only looks like part of a time is left in the line" {
   expect split("2027-01-08T17:04:05.1234567891") == ("2027-01-08T17:04:05.123456789", "1")
 }
 
+test "a comma starts a fraction only before one to nine digits, and then a blank or a zone" {
+  digits = "1234567890"[..each(0..=10)]
+  (zone, rest, ends_a_fraction) = each(
+    ("", " a", true),
+    ("", "\ta", true),
+    ("Z", "", true),
+    ("Z", ",a", true),
+    ("+01:00", " a", true),
+    ("-00:30", "\n", true),
+    ("", ",on", false),
+    ("", ";on", false),
+    ("", "=on", false),
+    ("", "a on", false),
+    ("", ".5 a", false),
+    ("", "+1 a", false),
+    ("", "-a on", false),
+    ("", "\r\n", false),
+    ("", "\n", false),
+    ("", "", false),
+  )
+
+  second = "2027-01-08 17:04:05"
+  expect split("{second},{digits}{zone}{rest}")
+    == if ends_a_fraction and 1 <= digits.size <= 9 {
+      ("{second},{digits}{zone}", "{rest}")
+    } else {
+      ("{second}", ",{digits}{zone}{rest}")
+    }
+}
+
 test "a time that no clock shows isn't read" {
   expect parse(
     each(
