@@ -1,7 +1,7 @@
 # Notes
 
 ## Open questions
-- **What does a log look like?** SPEC.md gives no format. An event is taken to be a line of text with a date and time, a device and a value. A logger that writes its times another way loses nothing, but its log hardly shrinks. `pack` gives no warning if only the end of a time is unknown, as in `17:04:05,250`, where the archive can be 60% larger, or if lines end with a lone CR. Should those be read too?
+- **What does a log look like?** SPEC.md gives no format. An event is taken to be a line of text with a date and time, a device and a value. A logger that writes its times another way loses nothing, but its log hardly shrinks. An offset is taken to be like `+01:00`, so the comma in `17:04:05,250+0100` starts no fraction, and `pack` gives no warning. Should that be read too?
 - **How few is "a few bits"?** It's taken as under 4 on average for an event that a timer causes, in a log of whole seconds. Digits that are only jitter can't be predicted, and cost about 3.3 bits each.
 - **Is a new format worth it, to keep rule 5 in every log?** It's taken that it isn't. These cases miss it, and `explain` shows what they cost:
   - A meter writes a new reading on each minute. The block is smallest if it's predicted to the minute, so a timer's event costs about 11 bits.

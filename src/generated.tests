@@ -11,6 +11,7 @@ pub table Zone | text: Str {
 
 pub table Ending | text: Str {
   light_on       | " hall_light on\n"
+  tabbed         | "\thall_light\ton\n"
   light_off      | " hall_light off\n"
   door           | ",door,open\r\n"
   bare           | "\n"
@@ -18,7 +19,14 @@ pub table Ending | text: Str {
 }
 
 pub type Line =
-  | event(jump: Jump, nanos: stamps.Nanos, places: stamps.Places, zone: Zone, ending: Ending)
+  | event(
+    jump: Jump,
+    nanos: stamps.Nanos,
+    has_comma: Bool,
+    places: stamps.Places,
+    zone: Zone,
+    ending: Ending,
+  )
   | other(List<u8>)
 
 pub fn log_text(lines: [Line]) -> List<u8> {
@@ -26,7 +34,7 @@ pub fn log_text(lines: [Line]) -> List<u8> {
   for line in lines {
     match line {
       :other(bytes) => text.extend(bytes)
-      :event(jump, nanos, places, zone, ending) => {
+      :event(jump, nanos, has_comma, places, zone, ending) => {
         millis = match jump {
           :ahead(seconds) => min(millis + Int(seconds) * 1000, stamps.max_millis)
           :ahead_millis(step) => min(millis + step, stamps.max_millis)
@@ -34,7 +42,8 @@ pub fn log_text(lines: [Line]) -> List<u8> {
           :to(time) => time
         }
 
-        style = Style { separator: 'T', places, zone: [0; 6], zone_size: 0 }
+        mark: u8 = if has_comma { ',' } else { '.' }
+        style = Style { separator: 'T', mark, places, zone: [0; 6], zone_size: 0 }
         Stamp { millis, nanos, style }.write(edit text)
         text.extend(zone.text)
         text.extend(ending.text)

@@ -40,6 +40,14 @@ test "a device is all but the last word" {
   expect devices_of(kinds.map(kind => copy kind.bytes)) == [0, 1, 0, 1, 2, 3]
 }
 
+test "a comma that starts no fraction parts words, and adds no style" {
+  wording = parse(
+    "2027-01-08T17:04:05,250,on\n2027-01-08T17:04:06,250,off\n2027-01-08T17:04:07 a\n"
+  ).wording
+  expect wording.kinds[0] == ",250,on\n".bytes and devices_of(wording.kinds) == [0, 0, 1]
+  expect wording.styles.size == 1
+}
+
 test "any bytes come back the same" (text: List<u8>) { expect text_of(parse(text)) == text }
 
 test "any log comes back the same" (lines: List<generated.Line>, tick: Tick?) {

@@ -20,6 +20,7 @@ type ZoneSize = Int where 0 <= it <= 6
 // How a time was written.
 pub data Style {
   separator: u8,   // between the date and the time of day
+  mark: u8 = '.',  // before the fraction, and a dot if there's none
   places: Places,  // digits after the seconds
   zone: [u8; 6],
   zone_size: ZoneSize,
@@ -48,6 +49,7 @@ pub fn parse(line: [u8]) -> (Stamp, [u8])? {
   clock = try time.TimeOfDay.parse(line[11..date_and_time_size])
 
   (places, fraction, after_fraction) = parse_fraction(line[date_and_time_size..])
+  mark: u8 = if places > 0 { line[date_and_time_size] } else { '.' }
   zone_size = measure_zone(after_fraction)
   var zone = [u8(0); 6]
   zone[..zone_size].copy_from(after_fraction[..zone_size])
@@ -56,7 +58,7 @@ pub fn parse(line: [u8]) -> (Stamp, [u8])? {
   stamp = Stamp {
     millis: midnight + clock.ms_since_midnight() + fraction / 1_000_000,
     nanos: fraction % 1_000_000,
-    style: Style { separator, places, zone, zone_size },
+    style: Style { separator, mark, places, zone, zone_size },
   }
 
   // `write` takes the stamp apart into the same date, second and fraction.
@@ -70,9 +72,11 @@ pub fn parse(line: [u8]) -> (Stamp, [u8])? {
 
 // Returns the number of decimal places, their value in nanoseconds, and the text after them.
 fn parse_fraction(text: [u8]) -> (Places, Int, [u8]) {
-  claim 0 <= result.1 < 1_000_000_000 and fraction_text(result.1, result.0) + result.2 == text
+  claim 0 <= result.1 < 1_000_000_000
+  claim fraction_text(text.first() else '.', result.1, result.0) + result.2 == text
 
-  digits = text.strip_prefix(".") else return (0, 0, text)
+  if text.first() is not some('.' | ',') { return (0, 0, text) }
+  digits = text[1..]
   var places = 0, value = 0
   while places < 9 and places < digits.size and digits[places].is_digit() {
     invariant 0 <= places <= min(9, digits.size)
@@ -84,9 +88,15 @@ fn parse_fraction(text: [u8]) -> (Places, Int, [u8]) {
   }
 
   if places == 0 { return (0, 0, text) }
+
+  // A comma also parts words, as in 17:04:05,250,on.
+  if text[0] == ',' and not is_end_of_time(digits[places..]) { return (0, 0, text) }
+
   proof zeros_follow_digits(value, places, 9 - places)
   (places, value * nanos_by_places[places], digits[places..])
 }
+
+fn is_end_of_time(text: [u8]) -> Bool { text is [' ' | '\t', ..] or measure_zone(text) > 0 }
 
 // Returns the size of the Z or +01:00 that the text starts with, or 0 if it has neither.
 fn measure_zone(text: [u8]) -> ZoneSize {
@@ -102,7 +112,7 @@ pub spec fn text_of(millis: Int, nanos: Int, style: Style) -> [u8] {
   date_text(time.date_of_epoch_day(millis / millis_per_day + first_day))
     + [style.separator]
     + clock_text(millis % millis_per_day / 1000)
-    + fraction_text(millis % 1000 * 1_000_000 + nanos, style.places)
+    + fraction_text(style.mark, millis % 1000 * 1_000_000 + nanos, style.places)
     + style.zone[..style.zone_size]
 }
 
@@ -118,8 +128,8 @@ spec fn clock_text(second: Int) -> [u8] {
     + digits_of(second % 60, 2)
 }
 
-spec fn fraction_text(nanos: Int, places: Places) -> [u8] {
-  if places == 0 { [] } else { ['.'] + digits_of(nanos, 9)[..places] }
+spec fn fraction_text(mark: u8, nanos: Int, places: Places) -> [u8] {
+  if places == 0 { [] } else { [mark] + digits_of(nanos, 9)[..places] }
 }
 
 // The last `count` digits of a number.
@@ -152,7 +162,7 @@ pub fn Stamp.write(self, edit out: List<u8>) {
   if @style.places > 0 {
     var digits = [u8(0); 9]
     store_digits(edit digits, @millis % 1000 * 1_000_000 + @nanos)
-    out.push('.')
+    out.push(@style.mark)
     out.extend(digits[..@style.places])
   }
 

@@ -10,6 +10,8 @@ test "a time is written back as it was spelled" {
   written = each(
     "2027-01-08T17:04:05",
     "2027-01-08 17:04:05.250",
+    "2027-01-08 17:04:05,250",
+    "2027-01-08T17:04:05,313381372+00:00",
     "2024-02-29T00:00:00.000000001Z",
     "0000-01-01T00:00:00-00:00",
     "9999-12-31T23:59:59.999999999+14:00",

@@ -101,7 +101,10 @@ fn sample_of(style: Style?) -> List<u8> {
 
 fn style_of(sample: [u8]) -> Style? {
   if sample.is_empty() { return none }
-  (stamp, []) = stamps.parse(sample) else fail Damaged {}
+
+  // A comma only starts a fraction if something like a space comes after it.
+  line = concat([sample, " "])
+  (stamp, [' ']) = stamps.parse(line) else fail Damaged {}
   stamp.style
 }
 
