@@ -312,3 +312,45 @@ test "pack says what it did, and how many lines had no time" with scenarios {
         + "lines with no time like 2027-01-08T17:04:05, kept as they are: 1\n"
   })
 }
+
+const home_lines: List<Text> = [
+  "2027-01-08 17:04:05,250 hall_motion detected\n",
+  "2027-01-08 17:06:05.250 hall_light off\n",
+  "2027-01-08T17:06:06,313381372+00:00 front_door open\n",
+  "2027-01-08T17:06:09,500Z\tfront_door\tclosed\n",
+  "2027-01-08T17:07:00,250,on\r\n",
+  "2027-01-08T17:07:01,1234567890 ten digits\n",
+  "2027-01-08T17:07:02, fan on\n",
+  "2027-01-08T17:07:03.5,5 fan off\n",
+  "2027-01-08T17:07:04,000\tfan on\n",
+  "2027-01-08T17:07:05,25",
+]
+
+test "a log of dots and commas comes back, and only into a new file" with scenarios {
+  with_tool(() => {
+    home = home_lines.join("")
+    write_file("home.log", home)
+    write_file("old.log", "keep me\n")
+    write_file("junk.cel", "not an archive\n")
+    write_file("empty.log", "")
+    expect run_command("pack home.log home.cel").exit_code == 0
+    expect run_command("unpack home.cel") == CommandResult { stdout: home }
+    expect run_command("unpack home.cel -o new.log") == CommandResult {}
+    expect read_file("new.log") == home
+
+    before = all_files()
+    for (arguments, name) in [
+      ("home.cel", "old.log"),
+      ("home.cel --salvage", "home.log"),
+      ("home.cel", "new.log"),
+      ("junk.cel", "empty.log"),
+    ] {
+      expect run_command("unpack {arguments} -o {name}")
+        == failure(2, "\"{name}\": it already exists")
+    }
+
+    expect run_command("unpack junk.cel --salvage -o fresh.log")
+      == failure(1, "this isn't an archive, or its start is damaged")
+    expect all_files() == before
+  })
+}
