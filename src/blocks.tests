@@ -42,12 +42,13 @@ test "an archive from the first version still unpacks" {
   expect text.size == 314_968 and crc.crc32(0, text) == 0xec63ad70
 }
 
-// Packed with pairings asked about first, and before a comma could start a fraction: twenty days of
-// two meters, a timer and a habit, and then four lines with commas and dots.
+// Twenty days of two meters, a timer and a habit, and then four lines with commas and dots, in each
+// format. The older was packed before a comma could start a fraction.
 const pairings_first: [u8] = embed "../test/pairings_first.cel"
+const soonest_first: [u8] = embed "../test/soonest_first.cel"
 
-test "an archive that asks about its pairings first still unpacks" {
-  text = unpack(archives.scan(pairings_first).frames[0].block)
+test "an archive in either format still unpacks" {
+  text = unpack(archives.scan(each(pairings_first, soonest_first)).frames[0].block)
   expect text.size == 1_762_130 and crc.crc32(0, text) == 0x7de404d4
 }
 
