@@ -111,6 +111,8 @@ pub fn Forecast.name<C: Coder>(edit self, edit coder: C, past: Surprises, event:
   while pairings + habits < @outlook.queue.pending.size + @outlook.agenda.pending.size {
     invariant 0 <= pairings <= @outlook.queue.pending.size
       and 0 <= habits <= @outlook.agenda.pending.size
+
+    // So an event is only a surprise once every pairing has been asked about.
     invariant if C.is_writer and event.time >= past.last.time {
       every asked in 0..pairings { not @outlook.queue.pending[asked].is_met_by(event) }
     }
