@@ -3,6 +3,7 @@
 ## Open questions
 - **What does a log look like?** SPEC.md gives no format. An event is taken to be a line of text with a date and time, a device and a value. A logger that writes its times another way loses nothing, but its log hardly shrinks. An offset is taken to be like `+01:00`, so the comma in `17:04:05,250+0100` starts no fraction, and `pack` gives no warning. Should that be read too?
 - **Should a block learn from the ones before it?** It's taken that it shouldn't, so that damage costs only one block. But a rule needs some five to ten events in its own block. So a short last block may have no habits, and beside a dozen meters that report each minute, or one that reports each second, many blocks have none. Those events are surprises, at about 20 bits.
+- **Does rule 5 cover an event whose time varies?** It's taken that it doesn't, since jitter can't be predicted. Such an event also pays for its place in its window, as a porch light at dusk does with 11 bits.
 - **Is a unit part of a meter's value?** It's taken that it isn't, since the value is the last word. So in `meter 231 W` each reading is a device of its own, and over 256 such readings can still keep a rarer device from being searched.
 
 ## Rules that must always hold
