@@ -1,10 +1,7 @@
 # Notes
 
 ## Open questions
-- **What does a log look like?** SPEC.md gives no format. An event is taken to be a line of text with a date and time, a device and a value. A logger that writes its times another way loses nothing, but its log hardly shrinks. An offset is taken to be like `+01:00`, so the comma in `17:04:05,250+0100` starts no fraction, and `pack` gives no warning. Should that be read too?
-- **Should a block learn from the ones before it?** It's taken that it shouldn't, so that damage costs only one block. But a rule needs some five to ten events in its own block. So a short last block may have no habits, and beside a dozen meters that report each minute, or one that reports each second, many blocks have none. Those events are surprises, at about 20 bits.
-- **Does rule 5 cover an event whose time varies?** It's taken that it doesn't, since jitter can't be predicted. Such an event also pays for its place in its window, as a porch light at dusk does with 11 bits.
-- **Is a unit part of a meter's value?** It's taken that it isn't, since the value is the last word. So in `meter 231 W` each reading is a device of its own, and over 256 such readings can still keep a rarer device from being searched.
+- **Is the card formatted as FAT or exFAT?** It's taken that it has a journal, as ext4 does. `add` writes the finished archive beside the old one and renames it, and without a journal, a power cut during that rename can lose both. So rule 8 rests on the card's format. Should `add` leave a second copy on the card for that case?
 
 ## Rules that must always hold
 1. I get my log back byte for byte, with each dot and comma, from new archives and from old ones: every time and every value, in the order that they were written.
@@ -13,15 +10,21 @@
 4. The queue of pending expectations never holds more than its fixed size.
 5. An event that comes when it's expected costs only a few bits, whatever came in between, and however many readings a meter writes. That's under 4 on average, in a log of whole seconds. It may be more where a coarser tick makes the whole block smaller, as beside a meter on the minute, and where more than three habits are due together.
 6. If the card damages my archive, I'm told so, and I'm never given wrong events.
-7. No command replaces or changes a file that I already have.
+7. No command replaces or changes a file that I already have, except that `add` changes its ARCHIVE.
+8. Whatever goes wrong while adding, my archive keeps all that it held, and gets all of the new lines or none.
+9. Adding the same log twice running, without `--all`, changes nothing the second time.
+10. Adding never hides damage.
 
 ## Other rules
 - A time is `YYYY-MM-DD`, a `T` or a space, and `HH:MM:SS`, and may go on with up to nine decimal places and a `Z` or an offset. A line that starts any other way, even with a leap second, is kept as text, and `pack` says how many there were.
+- An offset needs its colon, as in `+01:00`. So the comma in `17:04:05,250+0100` starts no fraction, and `pack` gives no warning.
 - A line ends with LF. A lone CR doesn't end one.
-- The value is the last word of a line. Words are parted by a space, a tab, a comma, a semicolon or `=`.
-- `pack` takes a log file as it was when it was opened. Lines that are added meanwhile aren't in the archive.
+- The value is the last word of a line. Words are parted by a space, a tab, a comma, a semicolon or `=`. So in `meter 231 W` each reading is a device of its own, and over 256 such readings can keep a rarer device from being searched.
+- `pack` and `add` take a log file as it was when it was opened. Lines that are added meanwhile aren't in the archive.
 - Delays and habits follow the clock as it's written, and ignore its offset.
 - Times are predicted to the minute, second, tenth, hundredth or millisecond, starting with the coarsest that nine in ten of a block's times fit. Finer digits are stored as they are. If any times have them, the block is also packed to suit those, and the smallest is kept.
+- A block learns nothing from the ones before it, so that damage costs only one block. Where a block is too short for a rule, that rule's events are surprises, at about 20 bits.
+- Rule 5 doesn't cover an event whose time varies. That also pays for its place in its window, as a porch light at dusk does with 11 bits.
 - A rule has to pay for itself in each block that has it. For the limit on rules, a rule belongs to its effect's device. A pair of device and value that comes under four times in a block isn't searched, and takes no turn.
 - A block in which most lines have no time isn't searched for rules.
 - A pairing counts from the last of its causes: each new cause starts the wait again. Its effect ends the wait, even if it comes early.
@@ -33,10 +36,19 @@
 - `--salvage` doesn't read around a bad sector. If the card can't read part of an archive, `unpack` exits with 2 and gives nothing.
 - Without `--salvage`, an archive that fails a checksum gives no output at all. With it, the exit code is still 1.
 - From a damaged file, `--salvage` gives each archive's blocks in order and once each, where the first of them was found, even if that archive was joined twice on purpose. An archive of one block, or from the first version, is given wherever it's found.
-- Archives are added to by `cat`, until there's a command for it. If a log ends without a newline, the next log's first line runs on from its last.
-- If archives were joined, losing, repeating or moving a whole one of them isn't noticed. Losing a part of one is, since each block has a 32-bit id of its archive. Archives from the first version have no id, so the start of one and the end of another with as many blocks pass for a whole one. Unpacking them and packing them again mends that.
+- `add` skips the longest start of LOG that equals the end of the archive's log, byte for byte, where that end begins at the start of a line. It adds the rest. With `--all` it skips nothing.
+- If `add` skips nothing, and the archive's last line has no LF, it puts one before the new lines. If nothing is new, as in an empty LOG, the file is left untouched.
+- If `add` skips nothing, it refuses a LOG whose first time is over an hour before the archive's last, unless it has `--all`. Those are the first and last lines that have times, as written, to the last digit and without their offsets. If either log has no time, it goes ahead.
+- `add` counts LOG's lines. One that's partly new counts as added, even if only its LF is new, and is judged whole for whether it has a time.
+- `add` refuses in this order: a LOG that can't be read or begins like an archive, which means with `CEL1` or `CEL2` (exit 2), a missing ARCHIVE (2), a damaged one (1), and a LOG that starts too early (2).
+- An archive that this version packed is no larger after any adds than its whole log packed at once. A joined or older one keeps all its blocks but the last as they are, and becomes one archive once something is added.
+- Adding a day to thirty years takes under a fifth of the processor time of packing them, even when LOG holds them all.
+- If the archive changes while `add` runs, as by another `add`, it saves nothing and exits with 2.
+- If ARCHIVE is a symbolic link, `add` changes the file that it leads to. Another hard link to it keeps the old archive. A kill may leave a hidden file beside it, which the next `add` that saves removes.
+- Archives that are joined by `cat` unpack as their logs joined. If a log ends without a newline, the next log's first line runs on from its last.
+- If archives were joined, losing, repeating or moving a whole one of them isn't noticed. Losing a part of one is, since each block has a 32-bit id of its archive. Archives from the first version have no id, so the start of one and the end of another with as many blocks pass for a whole one. Adding to them mends that, as does unpacking them and packing them again.
 - A block that matches its checksum and can't be decoded, as a forged one may, is reported as damaged. Without `--salvage` that ends the run, and the blocks before it have been printed by then.
-- If `pack` can't print its summary, it exits with 2, though the archive has been saved.
+- If `pack` or `add` can't print its summary, it exits with 2, though the archive has been saved.
 - `unpack -o` looks at its name before it reads the archive, and refuses even a link, a pipe or a device. If another run is still writing that name, it says that it's busy, and exits with 2. If no block could be salvaged, it makes no file.
 - The bits that `explain` shows for an event include its finer digits, and any change in how times are written.
 - In a rule, `explain` shows only the first and last 100 bytes of a device and value that are longer than 200.
