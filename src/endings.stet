@@ -23,7 +23,7 @@ pub fn read(frames: [Frame], size: Size) -> Ending fails Fault {
   ending
 }
 
-fn text_in(frame: Frame) -> List<u8> fails Fault {
+pub fn text_in(frame: Frame) -> List<u8> fails Fault {
   blocks.unpack(frame.block) catch _ { fail Fault.damaged(frame.offset) }
 }
 
