@@ -2,7 +2,66 @@
 import parallel
 import ./archives { Fault, Frame }
 import ./blocks
-import ./endings
+import ./endings { Ending }
+import ./overlaps
+import ./stamps { Stamp }
+
+// A log may start this long before the archive ends, as when the clocks have gone back.
+const hour_in_millis = 3_600_000
+
+// The log is probably the wrong one.
+pub data StartsEarlier {}
+
+// Counts a log's lines. One that's partly new counts as added.
+pub data Counts { added: Size, already_there: Size, added_without_time: Size }
+
+// There's no archive if nothing is new.
+pub data Addition { archive: List<u8>?, counts: Counts }
+
+// Takes the frames of an archive that has no faults. With `is_all_new`, nothing is skipped, and
+// times aren't compared.
+pub fn add(frames: [Frame], log: [u8], is_all_new: Bool) -> Addition {
+  require frames.size > 0
+
+  ending = endings.read(frames, log.size)
+  skipped = if is_all_new { 0 } else { overlaps.longest(ending.text, log) }
+  counts = count_lines(log, skipped)
+  if skipped == log.size { return Addition { archive: none, counts } }
+  if skipped == 0 and not is_all_new and starts_earlier(log, ending) { fail StartsEarlier {} }
+
+  is_mid_line = ending.text.last() is some(byte) and byte != '\n'
+  gap: Str = if skipped == 0 and is_mid_line { "\n" } else { "" }
+  Addition { archive: extend(frames, concat([gap, log[skipped..]])), counts }
+}
+
+fn starts_earlier(log: [u8], ending: Ending) -> Bool {
+  first = first_time_in(log) else return false
+  last = ending.last_time() else return false
+  (first.millis + hour_in_millis, first.nanos) < (last.millis, last.nanos)
+}
+
+fn first_time_in(log: [u8]) -> Stamp? {
+  for line in log.split('\n') {
+    if stamps.parse(line) is some((stamp, _)) { return stamp }
+  }
+
+  none
+}
+
+fn count_lines(log: [u8], skipped: Size) -> Counts {
+  var counts = Counts { added: 0, already_there: 0, added_without_time: 0 }, end = 0
+  for line in log.split_inclusive('\n') {
+    end += line.size
+    if end <= skipped {
+      counts.already_there += 1
+    } else {
+      counts.added += 1
+      if stamps.parse(line) is none { counts.added_without_time += 1 }
+    }
+  }
+
+  counts
+}
 
 // Returns one archive of the frames' log and then the text. Only the last block is packed again.
 // Since `pack` cuts a log from its start, and each block learns alone, an archive that it made

@@ -1,3 +1,5 @@
+import ./generated
+
 fn archive_of(texts: [Str]) -> List<u8> {
   archives.join(texts.map(text => blocks.pack(text).block))
 }
@@ -44,4 +46,129 @@ test "an older archive's blocks are kept as they are, but for the last" {
   (before, after) = (archives.scan(joined).frames, archives.scan(archive).frames)
   expect after[0].block == before[0].block and after[1].block == before[1].block
   expect after.map(frame => Int(frame.count)) == [3, 3, 3]
+}
+
+fn adding(held: Str, log: Str, is_all_new: Bool = false) -> Addition {
+  add(archives.scan(archive_of([held])).frames, log, is_all_new)
+}
+
+fn log_after(held: Str, log: Str, is_all_new: Bool = false) -> Text? {
+  adding(held, log, is_all_new).archive.map(archive => log_in(archive).utf8_lossy())
+}
+
+test "what's already there is skipped, and a half-written line is completed" {
+  expect log_after("a\nb\n", each("a\nb\nc\n", "b\nc\n", "c\n")) == "a\nb\nc\n"
+  expect log_after("a\nfront_do", "front_door\n") == "a\nfront_door\n"
+}
+
+test "an unfinished line is ended only if nothing is skipped, and something is new" {
+  expect log_after("a", "b") == "a\nb" and log_after("a", "\n") == "a\n\n"
+  expect log_after("a", "a", is_all_new: true) == "a\na"
+  expect log_after("", "b") == "b"
+  expect log_after("a", "", each(false, true)) is none and log_after("a", "a") is none
+}
+
+test "a line that's partly new is added, and is judged whole for whether it has a time" {
+  expect adding("a\n2027-01-08T17:", "a\n2027-01-08T17:04:05 b\nc").counts
+    == Counts { added: 2, already_there: 1, added_without_time: 1 }
+  expect adding("a", "a\n").counts == Counts { added: 1, already_there: 0, added_without_time: 1 }
+  expect adding("a", "a").counts == Counts { added: 0, already_there: 1, added_without_time: 0 }
+}
+
+table Gap        | last: Str                       | first: Str                      | is_over: Bool {
+  an_hour        | "2027-01-09T06:00:00"           | "2027-01-09 05:00:00"           | false
+  a_second_more  | "2027-01-09T06:00:00"           | "2027-01-09T04:59:59"           | true
+  a_nano_more    | "2027-01-09T06:00:00.000000001" | "2027-01-09T05:00:00"           | true
+  a_nano_less    | "2027-01-09T06:00:00"           | "2027-01-09T05:00:00,000000001" | false
+  offset_ahead   | "2027-01-09T06:00:00Z"          | "2027-01-09T05:30:00+09:00"     | false
+  offset_behind  | "2027-01-09T06:00:00Z"          | "2027-01-09T04:30:00-09:00"     | true
+  past_midnight  | "2027-01-01T00:30:00"           | "2026-12-31T23:30:00"           | false
+  all_time_back  | "9999-12-31T23:59:59"           | "0000-01-01T00:00:00"           | true
+  all_time_ahead | "0000-01-01T00:00:00"           | "9999-12-31T23:59:59"           | false
+  no_last        | "noon"                          | "2027-01-09T05:00:00"           | false
+  no_first       | "2027-01-09T06:00:00"           | "noon"                          | false
+}
+
+test "a log that starts over an hour before the archive ends is refused" {
+  gap = each(Gap.all)
+  (held, log) = ("{gap.last} a\nend\n", "heading\n{gap.first} b\n")
+  expect log_after(held, log, is_all_new: true) == held + log
+  if gap.is_over {
+    expect adding(held, log) fails StartsEarlier {}
+  } else {
+    expect log_after(held, log) == held + log
+  }
+}
+
+test "the times that count are the first and the last, and only if nothing is skipped" {
+  (early, late) = ("2027-01-08T06:00:00 a\n", "2027-01-09T06:00:00 b\n")
+  expect log_after(late + early, "x\n" + early) is not none
+  expect log_after(late, "x\n" + late + early) is not none
+  expect log_after(early + late, early + late + early) == early + late + early
+  expect adding(early + late, early) fails StartsEarlier {}
+}
+
+// The ticket's rules, on the whole text. Returns none for a log that's refused.
+fn plain_add(held: [u8], log: [u8], is_all_new: Bool) -> (List<u8>, Counts)? {
+  var skipped = 0
+  for size in 1..=min(held.size, log.size) {
+    is_line_start = size == held.size or held[held.size - size - 1] == '\n'
+    if not is_all_new and is_line_start and held.ends_with(log[..size]) { skipped = size }
+  }
+
+  if skipped == 0
+      and not is_all_new
+      and nanos_in(log).first() is some(first)
+      and nanos_in(held).last() is some(last)
+      and last - first > 3_600_000_000_000 {
+    return none
+  }
+
+  var after = copy held
+  if skipped == 0 and log.size > 0 and held.size > 0 and not held.ends_with("\n") {
+    after.push('\n')
+  }
+
+  lines = log.split_inclusive('\n')
+  added = lines.last_items(log[skipped..].split_inclusive('\n').size)
+  counts = Counts {
+    added: added.size,
+    already_there: lines.size - added.size,
+    added_without_time: added.size - nanos_in(added.flat_map(line => line)).size,
+  }
+
+  (after + log[skipped..], counts)
+}
+
+fn nanos_in(text: [u8]) -> List<i128> {
+  found = text.split_inclusive('\n').filter_map(line => stamps.parse(line))
+  found.map(((stamp, _)) => i128(stamp.millis) * 1_000_000 + i128(stamp.nanos))
+}
+
+// Each night, the logger has written some more bytes, and has kept some of its lines.
+data Night { written: u8, lines_kept: u8, is_all_new: Bool }
+type Nights = List<Night> where it.size <= 6
+
+test "night after night, it's what packing the whole log gives, and a second add changes nothing" (
+  lines: List<generated.Line>,
+  nights: Nights,
+) {
+  text = generated.log_text(lines)
+  var archive = archive_of([""]), held = List<u8>(), written = 0
+  for night in nights {
+    written += night.written
+    kept = text.first_items(written).split_inclusive('\n').last_items(night.lines_kept % 8)
+    log = kept.flat_map(line => line)
+    (after, counts) = plain_add(held, log, night.is_all_new) else {
+      expect add(archives.scan(archive).frames, log, night.is_all_new) fails StartsEarlier {}
+      continue
+    }
+
+    addition = add(archives.scan(archive).frames, log, night.is_all_new)
+    expect addition.counts == counts and (addition.archive is none) == (after == held)
+    if addition.archive is some(larger) { archive = larger }
+    held = after
+    expect archive == archives.join([blocks.pack(held).block])
+    expect add(archives.scan(archive).frames, log, is_all_new: false).archive is none
+  }
 }
