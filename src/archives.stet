@@ -123,6 +123,10 @@ spec fn four_bytes(n: u32) -> [u8] {
   [u8.wrap(n), u8.wrap(n >> 8), u8.wrap(n >> 16), u8.wrap(n >> 24)]
 }
 
+pub fn begins_like_one(bytes: [u8]) -> Bool {
+  bytes.starts_with(magic) or bytes.starts_with(first_magic)
+}
+
 // The frames that are whole, in the archive's order, and what's wrong with the rest.
 pub data Scan { frames: List<Frame>, faults: List<Fault> }
 
@@ -203,7 +207,7 @@ pub fn scan(archive: [u8]) -> Scan {
     frames.push(frame)
   }
 
-  if frames.is_empty() and not archive.starts_with(magic) and not archive.starts_with(first_magic) {
+  if frames.is_empty() and not begins_like_one(archive) {
     return Scan { frames, faults: [:not_an_archive] }
   }
 

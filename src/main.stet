@@ -6,19 +6,22 @@ import file_details
 import io
 import parallel
 import system
+import ./additions { StartsEarlier }
 import ./archives { Fault, Frame, Scan }
 import ./blocks
 import ./range_coder { Damaged }
 import ./reports
 import ./samples
 
-// No command replaces, changes or removes a file. It can only save one under a name that's free.
+// A command can save a file under a name that's free, and `add` can replace its archive. Nothing
+// else is replaced, changed or removed.
 claim never uses files except [
   files.read,
   io.save_new,
   file_details.with_parent,
   file_changes.save_many,
   file_changes.SaveBatch.stage,
+  file_changes.Snapshot.replace_if_unchanged,
 ]
 
 claim before file_changes.SaveBatch.stage(_, _, _, options, _) { options.overwrite is :nothing }
@@ -26,14 +29,22 @@ claim before file_changes.SaveBatch.stage(_, _, _, options, _) { options.overwri
 // Compresses a household's log, which has lines such as: 2027-01-08T17:04:05 hall_light off
 type Command =
   | pack(log: cli.FileOrDash, archive: cli.File)  // compress a log into a new archive
-  | unpack(archive: cli.File, UnpackOptions)      // give the log back, byte for byte
-  | explain(archive: cli.File, ExplainOptions)    // list the pairings and habits that were learned
-  | sample(days: Days)                            // print the log of a made-up household
+  // add what's new in a log to an archive
+  | add(log: cli.FileOrDash, archive: cli.File, AddOptions)
+  | unpack(archive: cli.File, UnpackOptions)    // give the log back, byte for byte
+  | explain(archive: cli.File, ExplainOptions)  // list the pairings and habits that were learned
+  | sample(days: Days)                          // print the log of a made-up household
 
 Command is cli.Cli
 
 // The sample's dates have to end before the year 10000.
 type Days = Int where 0 <= it <= 2_900_000
+
+data AddOptions {
+  all: Bool,  // add every line, even if it's already there or is earlier than the archive's end
+}
+
+AddOptions is cli.Cli
 
 data UnpackOptions {
   out: cli.File?,  // write the log to this new file, and not to standard output
@@ -49,6 +60,7 @@ data ExplainOptions {
 ExplainOptions is cli.Cli
 
 data ArchiveExists {}
+data LogIsArchive {}
 data Faults { all: List<Fault> }
 
 data Total {
@@ -89,8 +101,12 @@ fn pack(log: Path?, archive_path: Path) {
 
   sizes = "{total.text_size.with_commas()} bytes packed into {archive.size.with_commas()}"
   io.write_stdout("{total.lines.with_commas()} lines, {sizes}\n")
-  if total.untimed_lines > 0 {
-    untimed = total.untimed_lines.with_commas()
+  print_untimed(total.untimed_lines)
+}
+
+fn print_untimed(lines: Size) {
+  if lines > 0 {
+    untimed = lines.with_commas()
     io.write_stdout("lines with no time like 2027-01-08T17:04:05, kept as they are: {untimed}\n")
   }
 }
@@ -143,6 +159,27 @@ fn read_block(edit reader: io.Reader) -> Piece? {
   text = copy reader.buffered().first_items(searched + 1)
   reader.skip(text.size)
   if text.is_empty() { none } else { Piece { offset, text } }
+}
+
+fn add_log(log_path: Path?, archive_path: Path, is_all_new: Bool) {
+  log = io.reader_or_stdin(log_path).read_all()
+  if archives.begins_like_one(log) { fail LogIsArchive {} }
+
+  seen = file_changes.snapshot(archive_path)
+  archive = seen.bytes else fail io.error(archive_path, :missing)
+  scan = archives.scan(archive)
+  refuse(scan.faults)
+  addition = additions.add(scan.frames, log, is_all_new) catch Fault(fault) {
+    fail Faults { all: [fault] }
+  }
+
+  // If another add has saved since the snapshot, this fails, and so doesn't lose that one's lines.
+  if addition.archive is some(larger) { seen.replace_if_unchanged(archive_path, larger) }
+
+  counts = addition.counts
+  (added, there) = (counts.added.with_commas(), counts.already_there.with_commas())
+  io.write_stdout("lines added: {added}, already there: {there}\n")
+  print_untimed(counts.added_without_time)
 }
 
 fn unpack(archive_path: Path, out: Path?, salvage: Bool) {
@@ -258,6 +295,7 @@ fn save_new_with<E>(path: Path, fill: fn(fn([u8]) fails io.Error) fails E | io.E
 fn run(command: Command) {
   match command {
     :pack(log, archive) => pack(log.path(), archive.path())
+    :add(log, archive, options) => add_log(log.path(), archive.path(), options.all)
     :unpack(archive, options) => unpack(archive.path(), options.out?.path(), options.salvage)
     :explain(archive, options) => explain(archive.path(), options)
     :sample(days) => io.with_stdout(add => {
@@ -275,6 +313,9 @@ fn main() -> u8 {
         1
       }
       ArchiveExists(_) => io.report(2, "celog: that archive already exists, and is never replaced")
+      LogIsArchive(_) => io.report(2, "celog: that log begins like an archive, so it isn't added")
+      StartsEarlier(_) =>
+        io.report(2, "celog: that log starts earlier than the archive ends, so it needs --all")
       io.Error(error) => io.report(2, "celog: {error}")
     }
   }

@@ -226,27 +226,36 @@ test "salvage goes on past a block that matches its checksum and can't be decode
 type Fate = whole | flipped | cut | undecodable
 type Fates = List<Fate> where 1 <= it.size <= 20
 
+// Returns an archive whose blocks each hold their index, and have met these fates.
+fn archive_after(fates: Fates) -> List<u8> {
+  var packed = List.filled_by(fates.size, index => blocks.pack("{index}\n").block)
+  for index, fate in fates {
+    if fate is :undecodable { packed[index].push(0) }
+  }
+
+  archive = archives.join(packed)
+  var left = List<u8>()
+  for index, frame in archives.scan(archive).frames {
+    left.extend(archive[frame.offset..frame.end])
+    match fates[index] {
+      :flipped => left[left.size - 9] ^= 1
+      :cut => left.truncate(left.size - 9)
+      :whole | :undecodable => {}
+    }
+  }
+
+  left
+}
+
 test "whatever is wrong with the others, salvage gives each good block" (fates: Fates)
     with scenarios {
   with_tool(() => {
-    var packed = List.filled_by(fates.size, index => blocks.pack("{index}\n").block)
+    var expected = ""
     for index, fate in fates {
-      if fate is :undecodable { packed[index].push(0) }
+      if fate is :whole { expected.add("{index}\n") }
     }
 
-    archive = archives.join(packed)
-    var left = List<u8>(), expected = ""
-    for index, frame in archives.scan(archive).frames {
-      left.extend(archive[frame.offset..frame.end])
-      match fates[index] {
-        :whole => expected.add("{index}\n")
-        :flipped => left[left.size - 9] ^= 1
-        :cut => left.truncate(left.size - 9)
-        :undecodable => {}
-      }
-    }
-
-    write_file("bad.cel", left)
+    write_file("bad.cel", archive_after(fates))
     salvaged = run_command("unpack bad.cel --salvage")
     expect salvaged.stdout == expected
     expect salvaged.exit_code == Int(fates.any(fate => fate is not :whole))
@@ -352,5 +361,100 @@ test "a log of dots and commas comes back, and only into a new file" with scenar
     expect run_command("unpack junk.cel --salvage -o fresh.log")
       == failure(1, "this isn't an archive, or its start is damaged")
     expect all_files() == before
+  })
+}
+
+fn added(new_lines: Int, old_lines: Int) -> CommandResult {
+  CommandResult { stdout: "lines added: {new_lines}, already there: {old_lines}\n" }
+}
+
+const starts_earlier = "that log starts earlier than the archive ends, so it needs --all"
+
+test "each night's log is added, whether it has grown, been trimmed or started afresh"
+    with scenarios {
+  with_tool(() => {
+    trimmed = "2027-01-08T17:06:05 hall_light off\n2027-01-08T22:10:00 front_door open\n"
+      + "2027-01-08T22:10:07 front_door closed"
+    grown = "2027-01-08T17:04:05 hall_motion detected\n" + trimmed
+    write_file("home.log", grown.cut_text("or open").0)
+    write_file("trimmed.log", trimmed)
+    write_file("grown.log", grown)
+    expect run_command("pack home.log home.cel").exit_code == 0
+    expect run_command("add trimmed.log home.cel") == added(2, 1)
+
+    var before = all_files()
+    expect run_command("add grown.log home.cel") == added(0, 4) and all_files() == before
+
+    heating = "2027-01-09T06:00:00 heating on\n"
+    fresh = "time device value\n2027-01-08T21:10:07 porch_light on\n" + heating
+    untimed = "lines with no time like 2027-01-08T17:04:05, kept as they are: 1\n"
+    expect run_command("add - home.cel", input: fresh)
+      == CommandResult { stdout: added(3, 0).stdout + untimed }
+
+    before = all_files()
+    early = "time device value\n2027-01-09T04:59:59 hall_motion detected\n"
+    expect run_command("add - home.cel", input: early) == failure(2, starts_earlier)
+    expect all_files() == before
+    expect run_command("add - home.cel --all", input: heating) == added(1, 0)
+
+    before = all_files()
+    expect run_command("add grown.log home.log")
+      == failure(1, "this isn't an archive, or its start is damaged")
+    expect all_files() == before
+    expect run_command("unpack home.cel") == CommandResult { stdout: "{grown}\n{fresh}{heating}" }
+  })
+}
+
+test "add's counts have commas, and it changes only its archive" with scenarios {
+  with_tool(() => {
+    write_file("long", "2027-01-09T06:00:00 heating on\n".repeat(1200))
+    var expected = all_files()
+    expect run_command("add long log.cel").stdout == "lines added: 1,200, already there: 0\n"
+    expect run_command("add long log.cel").stdout == "lines added: 0, already there: 1,200\n"
+    expected["log.cel"] = bytes_of("log.cel")
+    expect all_files() == expected
+  })
+}
+
+test "add makes no archive, and needs its log" with scenarios {
+  with_tool(() => {
+    before = all_files()
+    (arguments, name) =
+      each(("log new.cel", "new.cel"), ("log card/new.cel", "card/new.cel"), ("x log.cel", "x"))
+    expect run_command("add {arguments}") == failure(2, "\"{name}\": no such file or folder")
+    expect all_files() == before
+  })
+}
+
+test "a log that begins like an archive is refused before anything else" with scenarios {
+  with_tool(() => {
+    write_file("first.cel", "CEL1")
+    before = all_files()
+    operands = "{each("log.cel", "first.cel")} {each("log.cel", "log", "missing")}"
+    expect run_command("add {operands}{each("", " --all")}")
+      == failure(2, "that log begins like an archive, so it isn't added")
+    expect all_files() == before
+    expect run_command("add - log.cel", input: "CELLAR open\nCEL2\n").exit_code == 0
+  })
+}
+
+test "add reports damage as unpack does, whatever the log holds" (fates: Fates) with scenarios {
+  with_tool(() => {
+    write_file("bad.cel", concat([archive_after(fates), bytes_of("log.cel")]))
+    unpacked = run_command("unpack bad.cel")
+    expect unpacked.exit_code == Int(fates.any(fate => fate is not :whole))
+    if unpacked.exit_code == 0 { return }
+
+    before = all_files()
+    for (options, input) in [
+      ("", evening),
+      ("", ""),
+      (" --all", "new\n"),
+      ("", "2000-01-01T00:00:00"),
+    ] {
+      expect run_command("add - bad.cel{options}", input: input)
+        == CommandResult { ..unpacked, stdout: "" }
+      expect all_files() == before
+    }
   })
 }
