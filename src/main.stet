@@ -22,6 +22,8 @@ claim never uses files except [
   file_changes.save_many,
   file_changes.SaveBatch.stage,
   file_changes.Snapshot.replace_if_unchanged,
+  io.sync,
+  io.sync_parent,
 ]
 
 claim before file_changes.SaveBatch.stage(_, _, _, options, _) { options.overwrite is :nothing }
@@ -173,8 +175,14 @@ fn add_log(log_path: Path?, archive_path: Path, is_all_new: Bool) {
     fail Faults { all: [fault] }
   }
 
-  // If another add has saved since the snapshot, this fails, and so doesn't lose that one's lines.
-  if addition.archive is some(larger) { seen.replace_if_unchanged(archive_path, larger) }
+  if addition.archive is some(larger) {
+    // If another add has saved since the snapshot, this fails, and so keeps that one's lines.
+    seen.replace_if_unchanged(archive_path, larger)
+  } else {
+    // The add that saved these lines may have been stopped before its rename reached the card.
+    io.sync(archive_path)
+    io.sync_parent(archive_path)
+  }
 
   counts = addition.counts
   (added, there) = (counts.added.with_commas(), counts.already_there.with_commas())

@@ -4,6 +4,7 @@ import server/scenarios {
   write_file,
 }
 import sim
+import tasks
 
 const evening = """
   2027-01-08T17:04:05 front_door open
@@ -455,6 +456,60 @@ test "add reports damage as unpack does, whatever the log holds" (fates: Fates) 
       expect run_command("add - bad.cel{options}", input: input)
         == CommandResult { ..unpacked, stdout: "" }
       expect all_files() == before
+    }
+  })
+}
+
+const morning = "2027-01-09T06:00:00 heating on\n"
+
+test "whatever fails, the archive gets all of the new lines or none" with scenarios {
+  with_tool(() => {
+    write_file("grown", evening + morning)
+    check_all_or_nothing(each("add grown log.cel", "add other log.cel"))
+  })
+}
+
+test "a full card leaves every file as it was, and has room for nothing new" with scenarios {
+  with_tool(() => {
+    before = all_files()
+    room = each(0, 50)
+    scenarios.main_host().edit_disk(disk => disk.free_bytes = room)
+    expect run_command("add other log.cel") == failure(2, "\"log.cel\": the disk is full")
+    expect run_command("add log log.cel") == added(0, 4)
+    expect all_files() == before
+  })
+}
+
+table BesideAdd | arguments: Str {
+  same_log      | "add other log.cel"
+  later_log     | "add - log.cel"
+  every_line    | "add other log.cel --all"
+  nothing_new   | "add log log.cel"
+  unpack        | "unpack log.cel"
+}
+
+test "an add and another command act as if one ran after the other, or one gives way"
+    with scenarios {
+  with_tool(() => {
+    input = "2027-01-09T08:00:01 bell ring\n"
+    check_concurrent(
+      "add other log.cel",
+      each(BesideAdd.all).arguments,
+      busy: ["changed"],
+      second_input: input,
+    )
+  })
+}
+
+test "of three adds at once, each that succeeds keeps its line, whatever fails" with scenarios {
+  with_tool(() => {
+    lines = ["a", "b", "c"].map(name => "2027-01-09T06:00:00 {name} on\n")
+    ended = simulate(() => tasks.map(lines, line => run_command("add - log.cel", input: line)))
+    log = run_command("unpack log.cel").stdout
+    expect log.starts_with(evening)
+    expect log.size == evening.size + lines.filter(line => log.contains(line)).join("").size
+    for index, line in lines {
+      if ended[index].exit_code == 0 { expect log.contains(line) }
     }
   })
 }
