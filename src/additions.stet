@@ -29,8 +29,7 @@ pub fn add(frames: [Frame], log: [u8], is_all_new: Bool) -> Addition {
   if skipped == log.size { return Addition { archive: none, counts } }
   if skipped == 0 and not is_all_new and starts_earlier(log, ending) { fail StartsEarlier {} }
 
-  is_mid_line = ending.text.last() is some(byte) and byte != '\n'
-  gap: Str = if skipped == 0 and is_mid_line { "\n" } else { "" }
+  gap: Str = if skipped == 0 and is_mid_line(ending.text) { "\n" } else { "" }
   Addition { archive: extend(frames, concat([gap, log[skipped..]])), counts }
 }
 
@@ -49,19 +48,16 @@ fn first_time_in(log: [u8]) -> Stamp? {
 }
 
 fn count_lines(log: [u8], skipped: Size) -> Counts {
-  var counts = Counts { added: 0, already_there: 0, added_without_time: 0 }, end = 0
-  for line in log.split_inclusive('\n') {
-    end += line.size
-    if end <= skipped {
-      counts.already_there += 1
-    } else {
-      counts.added += 1
-      if stamps.parse(line) is none { counts.added_without_time += 1 }
-    }
+  start = if skipped == log.size { skipped } else { (log[..skipped].find_last('\n') else -1) + 1 }
+  (there, added) = (log[..start], log[start..].split_inclusive('\n'))
+  Counts {
+    added: added.size,
+    already_there: there.count(byte => byte == '\n') + Int(is_mid_line(there)),
+    added_without_time: added.count(line => stamps.parse(line) is none),
   }
-
-  counts
 }
+
+fn is_mid_line(text: [u8]) -> Bool { text.last() is some(byte) and byte != '\n' }
 
 // Returns one archive of the frames' log and then the text. Only the last block is packed again.
 // Since `pack` cuts a log from its start, and each block learns alone, an archive that it made

@@ -14,6 +14,9 @@ const shortest_repeat = 64
 
 // Returns the size of the longest start of `log` that `held` ends with, from the start of a line.
 pub fn longest(held: [u8], log: [u8]) -> Size {
+  // A log that holds the whole archive is the largest, and needs no search.
+  if log.starts_with(held) { return held.size }
+
   repeats = repeats_in(log.first_items(held.size))
   var start: Size = 0, furthest = Match { start: 0, end: 0 }
   while start < held.size {
