@@ -1,6 +1,12 @@
 #!/bin/sh
-# Packs thirty years of the sample household, which is 3 million events, and gets them back.
+# Packs thirty years of the sample household, or 3 million events, adds to them and gets them back.
 set -eu
+
+# Runs a command, and prints the milliseconds of processor time that it took.
+processor_time() {
+  ("$@" > out && times) > times
+  awk -F '[ms ]+' 'NR == 2 { printf "%d", (($1 + $3) * 60 + $2 + $4) * 1000 }' times
+}
 
 "$PROGRAM" sample 10958 > log
 "$PROGRAM" pack log log.cel
@@ -9,10 +15,22 @@ set -eu
 # It takes under 7 bits an event.
 [ $(($(wc -c < log.cel) * 8)) -lt $(($(wc -l < log) * 7)) ]
 
+# Adding the last day, alone or with all the others, gives that archive in a fifth of the time.
+"$PROGRAM" sample 10957 > earlier
+tail -c +$(($(wc -c < earlier) + 1)) log > day
+packing=$(processor_time "$PROGRAM" pack earlier earlier.cel)
+for name in day log; do
+  cp earlier.cel added.cel
+  adding=$(processor_time "$PROGRAM" add "$name" added.cel)
+  echo "adding $name took $adding ms, and packing $packing"
+  cmp added.cel log.cel
+  [ $((adding * 5)) -lt "$packing" ]
+done
+
 # Damage in the middle is reported, and salvage loses just one block of about 4 MiB.
-printf 'damage' | dd of=log.cel bs=1 seek=1000000 conv=notrunc 2> /dev/null
+printf 'damage' | dd of=added.cel bs=1 seek=1000000 conv=notrunc 2> /dev/null
 code=0
-"$PROGRAM" unpack log.cel --salvage -o salvaged 2> err || code=$?
+"$PROGRAM" unpack added.cel --salvage -o salvaged 2> err || code=$?
 [ "$code" = 1 ]
 grep -q 'is damaged' err
 lost=$(($(wc -c < log) - $(wc -c < salvaged)))

@@ -53,7 +53,8 @@ cat log log > twice
 "$PROGRAM" unpack twice.cel | cmp - twice
 
 # Each command says so if it can't print, and pack has saved its archive by then.
-for command in "pack log saved.cel" "unpack log.cel" "explain log.cel" "sample 1"; do
+for command in "pack log saved.cel" "unpack log.cel" "explain log.cel" "sample 1" \
+  "add log log.cel"; do
   expect_exit 2 sh -c "\"\$PROGRAM\" $command > /dev/full"
   expect_text err "the disk is full"
 done
