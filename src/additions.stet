@@ -1,6 +1,8 @@
 // Adds what's new in a log to an archive.
+part proofs/additions
+
 import parallel
-import ./archives { Fault, Frame }
+import ./archives { Frame, Scan }
 import ./blocks
 import ./endings { Ending }
 import ./overlaps
@@ -62,10 +64,32 @@ fn is_mid_line(text: [u8]) -> Bool { text.last() is some(byte) and byte != '\n' 
 // Returns one archive of the frames' log and then the text. Only the last block is packed again.
 // Since `pack` cuts a log from its start, and each block learns alone, an archive that it made
 // becomes just what it would make of the whole.
-fn extend(frames: [Frame], text: [u8]) -> List<u8> fails Fault {
+fn extend(frames: [Frame], text: [u8]) -> List<u8> {
   require frames.size > 0
+  claim if endings.all_unpack(frames) {
+    unpacks_to(archives.scan(result), endings.log_of(frames) + text)
+  }
 
-  kept = frames[..frames.size - 1].map(frame => copy frame.block)
-  unpacked = endings.text_in(frames[frames.size - 1]) + text
-  archives.join(kept + parallel.map(blocks.split(unpacked), piece => blocks.pack(piece).block))
+  last = frames.size - 1
+  unpacked = blocks.unpack(frames[last].block) catch _ { panic("each block has been checked") }
+  rest = concat([unpacked, text])
+  pieces = blocks.split(rest)
+  packed = frames[..last].map(frame => copy frame.block)
+    + parallel.map(pieces, piece => blocks.pack(piece).block)
+  archive = archives.join(packed)
+
+  spec found = archives.scan(archive).frames
+  prove archives.scan(archive).faults.is_empty() and archives.are_frames_of(found, packed)
+  prove every at in 0..last { found[at].block == frames[at].block }
+  prove every at in 0..pieces.size {
+    blocks.unpack(found[last + at].block) returns back and back == pieces[at]
+  }
+
+  proof log_after_repacking(frames, found, pieces)
+  archive
+}
+
+// Whether the archive has no faults, and its blocks unpack to this log.
+pub spec fn unpacks_to(scan: Scan, log: [u8]) -> Bool {
+  scan.faults.is_empty() and endings.all_unpack(scan.frames) and endings.log_of(scan.frames) == log
 }

@@ -18,8 +18,12 @@ pub data Packed { block: List<u8>, text_size: Size, lines: Size, untimed_lines: 
 
 // Cuts a text into the texts of its blocks, just where `pack` cuts a log as it reads it.
 pub fn split(text: [u8]) -> List<[u8]> {
+  claim result.size > 0 and result.flat_map(piece => piece) == text
+
   var pieces = List<[u8]>(), rest = text
   while rest.size > full_size and rest[full_size - 1..rest.size - 1].find('\n') is some(beyond) {
+    invariant pieces.flat_map(piece => piece) + rest == text
+
     pieces.push(rest[..full_size + beyond])
     rest = rest[full_size + beyond..]
   }

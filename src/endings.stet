@@ -4,6 +4,7 @@ import cores
 import parallel
 import ./archives { Fault, Frame }
 import ./blocks
+import ./overlaps
 import ./stamps { Stamp }
 
 // The log's last lines, and the last time in the lines before those.
@@ -12,23 +13,57 @@ pub type Ending { pub readonly text: List<u8> = [], earlier_time: Stamp? = none 
 // Keeps at least `size` bytes, or else the whole log. Fails at the first block that can't be
 // unpacked.
 pub fn read(frames: [Frame], size: Size) -> Ending fails Fault {
+  claim succeeds == all_unpack(frames)
+  claim if succeeds { is_end_of(log_of(frames), result.text, size) }
+
   var ending = Ending {}
+  spec var done = 0
   for batch in frames.chunks(2 * cores.count()) {
-    for text in parallel.map(batch, frame => text_in(frame)) {
+    invariant 0 <= done <= frames.size
+      and _rest.remaining().flat_map(each => each) == frames[done..]
+    invariant all_unpack(frames[..done]) and is_end_of(log_of(frames[..done]), ending.text, size)
+
+    prove batch == frames[done..done + batch.size]
+    texts = parallel.map(batch, frame => some(blocks.unpack(frame.block)) catch _ { none })
+    for index, found in texts {
+      invariant all_unpack(frames[..done + index])
+      invariant is_end_of(log_of(frames[..done + index]), ending.text, size)
+
+      prove batch[index] == frames[done + index]
+      text = found else fail Fault.damaged(batch[index].offset)
+      prove log_of(frames[..done + index + 1]) == log_of(frames[..done + index]) + text
       ending.text.extend(text)
       ending.shorten(size)
     }
+
+    spec done += batch.size
   }
 
   ending
 }
 
-pub fn text_in(frame: Frame) -> List<u8> fails Fault {
-  blocks.unpack(frame.block) catch _ { fail Fault.damaged(frame.offset) }
+// What an archive holds, for proofs.
+pub spec fn log_of(frames: [Frame]) -> [u8] { frames.flat_map(frame => text_of(frame.block)) }
+
+pub spec fn text_of(block: [u8]) -> [u8] {
+  if blocks.unpack(block) returns text { text } else { [] }
+}
+
+pub spec fn all_unpack(frames: [Frame]) -> Bool {
+  every frame in frames { blocks.unpack(frame.block) succeeds }
+}
+
+// Whether it's the whole log, or its last lines and at least that many bytes.
+pub spec fn is_end_of(log: [u8], end: [u8], size: Int) -> Bool {
+  log.ends_with(end)
+    and overlaps.starts_line(log, log.size - end.size)
+    and end.size >= min(size, log.size)
 }
 
 // Drops whole lines, and keeps at least `size` bytes. In joined archives, a line may span blocks.
 fn Ending.shorten(edit self, size: Size) {
+  claim is_end_of(old @text, @text, size)
+
   // Waiting until half can go saves moving the rest for each of thousands of small blocks.
   if @text.size < 2 * size { return }
   line_end = @text[..@text.size - size].find_last('\n') else return
