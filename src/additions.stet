@@ -2,7 +2,7 @@
 part proofs/additions
 
 import parallel
-import ./archives { Frame, Scan }
+import ./archives { Fault, Frame, Scan }
 import ./blocks
 import ./endings { Ending }
 import ./overlaps
@@ -24,15 +24,72 @@ pub data Addition { archive: List<u8>?, counts: Counts }
 // times aren't compared.
 pub fn add(frames: [Frame], log: [u8], is_all_new: Bool) -> Addition {
   require frames.size > 0
+  spec held = endings.log_of(frames)
+
+  // Damage is reported even if nothing is new. Only a log with nothing to skip can be too early.
+  claim (fails Fault) == not endings.all_unpack(frames)
+  claim if fails StartsEarlier(_) { not is_all_new and overlaps.is_longest(held, log, 0) }
+
+  claim if succeeds { is_addition(result.archive, held, log, is_all_new) }
+
+  // Nothing is lost: the archive starts with all that it held, and ends with all of the log.
+  claim if succeeds and result.archive is some(archive) { keeps(archives.scan(archive), held) }
+  claim if succeeds {
+    match result.archive {
+      some(archive) => ends_with_log(endings.log_of(archives.scan(archive).frames), log)
+      none => ends_with_log(held, log)
+    }
+  }
+
+  // So a second add of the same log changes nothing.
+  claim if endings.all_unpack(frames) and ends_with_log(held, log) and not is_all_new {
+    succeeds and result.archive is none
+  }
 
   ending = endings.read(frames, log.size)
   skipped = if is_all_new { 0 } else { overlaps.longest(ending.text, log) }
+  proof if not is_all_new { the_end_is_enough(held, ending.text, log, skipped) }
   counts = count_lines(log, skipped)
   if skipped == log.size { return Addition { archive: none, counts } }
   if skipped == 0 and not is_all_new and starts_earlier(log, ending) { fail StartsEarlier {} }
 
   gap: Str = if skipped == 0 and is_mid_line(ending.text) { "\n" } else { "" }
-  Addition { archive: extend(frames, concat([gap, log[skipped..]])), counts }
+  text = concat([gap, log[skipped..]])
+  prove held + text == log_after(held, log, skipped)
+  proof nothing_is_lost(held, log, skipped)
+  Addition { archive: extend(frames, text), counts }
+}
+
+// The ticket's rule, for proofs.
+pub spec fn is_addition(archive: List<u8>?, held: [u8], log: [u8], is_all_new: Bool) -> Bool {
+  any skipped in 0..=log.size {
+    (if is_all_new { skipped == 0 } else { overlaps.is_longest(held, log, skipped) })
+      and match archive {
+        some(larger) =>
+          skipped < log.size and unpacks_to(archives.scan(larger), log_after(held, log, skipped))
+        none => skipped == log.size
+      }
+  }
+}
+
+spec fn log_after(held: [u8], log: [u8], skipped: Int) -> [u8] {
+  require 0 <= skipped <= log.size
+
+  if skipped == 0 and held.size > 0 and not held.ends_with("\n") {
+    held + ['\n'] + log
+  } else {
+    held + log[skipped..]
+  }
+}
+
+pub spec fn keeps(scan: Scan, held: [u8]) -> Bool {
+  scan.faults.is_empty()
+    and endings.all_unpack(scan.frames)
+    and endings.log_of(scan.frames).starts_with(held)
+}
+
+spec fn ends_with_log(held: [u8], log: [u8]) -> Bool {
+  log.is_empty() or (held.ends_with(log) and overlaps.starts_line(held, held.size - log.size))
 }
 
 fn starts_earlier(log: [u8], ending: Ending) -> Bool {
