@@ -61,7 +61,7 @@ pub fn add(frames: [Frame], log: [u8], is_all_new: Bool) -> Addition {
 }
 
 // The ticket's rule, for proofs.
-pub spec fn is_addition(archive: List<u8>?, held: [u8], log: [u8], is_all_new: Bool) -> Bool {
+pub spec fn is_addition(archive: [u8]?, held: [u8], log: [u8], is_all_new: Bool) -> Bool {
   any skipped in 0..=log.size {
     (if is_all_new { skipped == 0 } else { overlaps.is_longest(held, log, skipped) })
       and match archive {

@@ -9,6 +9,7 @@ import system
 import ./additions { StartsEarlier }
 import ./archives { Fault, Frame, Scan }
 import ./blocks
+import ./endings
 import ./range_coder { Damaged }
 import ./reports
 import ./samples
@@ -27,6 +28,19 @@ claim never uses files except [
 ]
 
 claim before file_changes.SaveBatch.stage(_, _, _, options, _) { options.overwrite is :nothing }
+
+// Only the ARCHIVE of an `add` is replaced, only if it has no damage, and only by one that keeps
+// all that it held.
+claim before file_changes.Snapshot.replace_if_unchanged(_, path, _) {
+  any cli.read<Command>(_, _, _, _, _) returned :add(_, archive, _) { path == archive.path() }
+}
+
+claim before file_changes.Snapshot.replace_if_unchanged(seen, _, larger) {
+  seen.bytes is some(archive)
+    and archives.scan(archive).faults.is_empty()
+    and endings.all_unpack(archives.scan(archive).frames)
+    and additions.keeps(archives.scan(larger), endings.log_of(archives.scan(archive).frames))
+}
 
 // Compresses a household's log, which has lines such as: 2027-01-08T17:04:05 hall_light off
 type Command =
@@ -164,6 +178,24 @@ fn read_block(edit reader: io.Reader) -> Piece? {
 }
 
 fn add_log(log_path: Path?, archive_path: Path, is_all_new: Bool) {
+  // All that's new in the log is saved at once.
+  claim file_changes.Snapshot.replace_if_unchanged.calls.size <= 1
+  claim before file_changes.Snapshot.replace_if_unchanged(seen, _, larger) {
+    seen.bytes is some(archive) and adds_the_log(archive, larger, is_all_new)
+  }
+
+  // It only succeeds if the archive has no damage, and it has been saved or nothing is new.
+  claim if succeeds {
+    any file_changes.snapshot(path, _) returned seen {
+      path == archive_path
+        and seen.bytes is some(archive)
+        and archives.scan(archive).faults.is_empty()
+        and endings.all_unpack(archives.scan(archive).frames)
+        and (file_changes.Snapshot.replace_if_unchanged returned _
+          or adds_the_log(archive, none, is_all_new))
+    }
+  }
+
   log = io.reader_or_stdin(log_path).read_all()
   if archives.begins_like_one(log) { fail LogIsArchive {} }
 
@@ -188,6 +220,13 @@ fn add_log(log_path: Path?, archive_path: Path, is_all_new: Bool) {
   (added, there) = (counts.added.with_commas(), counts.already_there.with_commas())
   io.write_stdout("lines added: {added}, already there: {there}\n")
   print_untimed(counts.added_without_time)
+}
+
+// Whether that's what becomes of the archive, given the log that was read. None is for no change.
+spec fn adds_the_log(archive: [u8], larger: [u8]?, is_all_new: Bool) -> Bool {
+  any io.Reader.read_all(_, _) returned log {
+    additions.is_addition(larger, endings.log_of(archives.scan(archive).frames), log, is_all_new)
+  }
 }
 
 fn unpack(archive_path: Path, out: Path?, salvage: Bool) {
