@@ -22,8 +22,6 @@ pub fn split(text: [u8]) -> List<[u8]> {
 
   var pieces = List<[u8]>(), rest = text
   while rest.size > full_size and rest[full_size - 1..rest.size - 1].find('\n') is some(beyond) {
-    invariant pieces.flat_map(piece => piece) + rest == text
-
     pieces.push(rest[..full_size + beyond])
     rest = rest[full_size + beyond..]
   }

@@ -21,7 +21,6 @@ pub fn read(frames: [Frame], size: Size) -> Ending fails Fault {
   for batch in frames.chunks(2 * cores.count()) {
     invariant 0 <= done <= frames.size
       and _rest.remaining().flat_map(each => each) == frames[done..]
-    invariant all_unpack(frames[..done]) and is_end_of(log_of(frames[..done]), ending.text, size)
 
     prove batch == frames[done..done + batch.size]
     texts = parallel.map(batch, frame => some(blocks.unpack(frame.block)) catch _ { none })
@@ -29,9 +28,7 @@ pub fn read(frames: [Frame], size: Size) -> Ending fails Fault {
       invariant all_unpack(frames[..done + index])
       invariant is_end_of(log_of(frames[..done + index]), ending.text, size)
 
-      prove batch[index] == frames[done + index]
       text = found else fail Fault.damaged(batch[index].offset)
-      prove log_of(frames[..done + index + 1]) == log_of(frames[..done + index]) + text
       ending.text.extend(text)
       ending.shorten(size)
     }

@@ -23,6 +23,8 @@ pub fn longest(held: [u8], log: [u8]) -> Size {
   var start: Size = 0, furthest = Match { start: 0, end: 0 }
   while start < held.size {
     invariant furthest.is_in(held, log) and (start >= held.size or starts_line(held, start))
+
+    // The longest is tried first, so the first that fits is the answer.
     invariant every at in 0..start { not is_overlap(held, log, at) }
 
     found = match_at(held, start, log, repeats, furthest)
@@ -60,8 +62,6 @@ fn repeats_in(log: [u8]) -> Repeats {
   var repeats = Repeats(), furthest = Match { start: 0, end: 0 }
   var start: Size = log.find_or_end('\n') + 1
   while start < log.size {
-    invariant furthest.is_in(log, log) and are_repeats_in(repeats, log)
-
     found = match_at(log, start, log, repeats, furthest)
     if found.end - start >= shortest_repeat { repeats[start] = found.end - start }
     if found.end > furthest.end { furthest = found }

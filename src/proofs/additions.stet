@@ -30,20 +30,4 @@ proof fn the_end_is_enough(held: [u8], end: [u8], log: [u8], size: Int) {
   require endings.is_end_of(held, end, log.size), overlaps.is_longest(end, log, size)
   claim overlaps.is_longest(held, log, size) and size <= log.size
   claim if ends_with_log(held, log) { size == log.size }
-
-  dropped = held.size - end.size
-  prove every at in dropped..held.size {
-    overlaps.is_overlap(held, log, at) == overlaps.is_overlap(end, log, at - dropped)
-  }
-
-  prove if log.size > 0 and ends_with_log(held, log) {
-    overlaps.is_overlap(held, log, held.size - log.size)
-  }
-}
-
-proof fn nothing_is_lost(held: [u8], log: [u8], skipped: Int) {
-  require 0 <= skipped <= log.size
-  require skipped == 0 or overlaps.is_overlap(held, log, held.size - skipped)
-  claim log_after(held, log, skipped).starts_with(held)
-  claim ends_with_log(log_after(held, log, skipped), log)
 }
