@@ -361,8 +361,10 @@ fn main() -> u8 {
       }
       ArchiveExists(_) => io.report(2, "celog: that archive already exists, and is never replaced")
       LogIsArchive(_) => io.report(2, "celog: that log begins like an archive, so it isn't added")
-      StartsEarlier(_) =>
-        io.report(2, "celog: that log starts earlier than the archive ends, so it needs --all")
+      StartsEarlier(_) => io.report(
+        2,
+        "celog: that log starts earlier than the archive ends, so it may be the wrong one",
+      )
       io.Error(error) => io.report(2, "celog: {error}")
     }
   }

@@ -369,7 +369,7 @@ fn added(new_lines: Int, old_lines: Int) -> CommandResult {
   CommandResult { stdout: "lines added: {new_lines}, already there: {old_lines}\n" }
 }
 
-const starts_earlier = "that log starts earlier than the archive ends, so it needs --all"
+const starts_earlier = "that log starts earlier than the archive ends, so it may be the wrong one"
 
 test "each night's log is added, whether it has grown, been trimmed or started afresh"
     with scenarios {
