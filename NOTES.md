@@ -1,7 +1,7 @@
 # Notes
 
 ## Open questions
-- **Is the card formatted as FAT or exFAT?** It's taken that it has a journal, as ext4 does. `add` writes the finished archive beside the old one and renames it, and without a journal, a power cut during that rename can lose both. So rule 8 rests on the card's format. Should `add` leave a second copy on the card for that case?
+- **Does the nightly script keep standard error?** `add --salvage` exits with 0 on a damaged archive, so it can only report the damage there (rules 6 and 10). It's taken that someone reads that, or runs `unpack` now and then.
 
 ## Rules that must always hold
 1. I get my log back byte for byte, with each dot and comma, from new archives and from old ones: every time and every value, in the order that they were written.
@@ -11,9 +11,11 @@
 5. An event that comes when it's expected costs only a few bits, whatever came in between, and however many readings a meter writes. That's under 4 on average, in a log of whole seconds. It may be more where a coarser tick makes the whole block smaller, as beside a meter on the minute, and where more than three habits are due together.
 6. If the card damages my archive, I'm told so, and I'm never given wrong events.
 7. No command replaces or changes a file that I already have, except that `add` changes its ARCHIVE.
-8. Whatever goes wrong while adding, my archive keeps all that it held, and gets all of the new lines or none.
+8. Whatever goes wrong while adding, my archive keeps all that it held, and gets all of the new lines or none. That rests on my card's journal, so no second copy is left.
 9. Adding the same log twice running, without `--all`, changes nothing the second time.
 10. Adding never hides damage.
+11. After `add --salvage` succeeds, `unpack --salvage` gives all that it gave before, in the same order, and then the new lines.
+12. On an undamaged archive, `--salvage` makes no difference to `add`.
 
 ## Other rules
 - A time is `YYYY-MM-DD`, a `T` or a space, and `HH:MM:SS`, and may go on with up to nine decimal places and a `Z` or an offset. A line that starts any other way, even with a leap second, is kept as text, and `pack` says how many there were.
@@ -40,8 +42,11 @@
 - If `add` skips nothing, and the archive's last line has no LF, it puts one before the new lines. If nothing is new, as in an empty LOG, the file is left untouched.
 - If `add` skips nothing, it refuses a LOG whose first time is over an hour before the archive's last, unless it has `--all`. Those are the first and last lines that have times, as written, to the last digit and without their offsets. If either log has no time, it goes ahead.
 - `add` counts LOG's lines. One that's partly new counts as added, even if only its LF is new, and is judged whole for whether it has a time.
-- `add` refuses in this order: a LOG that can't be read or begins like an archive, which means with `CEL1` or `CEL2` (exit 2), a missing ARCHIVE (2), a damaged one (1), and a LOG that starts too early (2).
-- An archive that this version packed is no larger after any adds than its whole log packed at once. A joined or older one keeps all its blocks but the last as they are, and becomes one archive once something is added.
+- `add` refuses in this order: a LOG that can't be read or begins like an archive, which means with `CEL1` or `CEL2` (exit 2), a missing ARCHIVE (2), a damaged one (1), and a LOG that starts too early (2). With `--salvage`, a damaged one is only refused there if no block can be salvaged.
+- `add --salvage` takes a damaged archive's log to be what `unpack --salvage` gives, for what's new, the LF and the hour rule. It lists the damage on standard error as `unpack --salvage` does, even if nothing is new or LOG is too early. It exits with 0 if the lines are saved or nothing is new, unless it can't print its summary.
+- `add --salvage` keeps the damaged bytes as they are, so `unpack` still reports them. It packs the last block again if that ends the file or ends in half a line, so that later damage can't join the halves of two lines. Each further block is joined on as an archive of its own.
+- If the new lines wouldn't be found after the damage, `add --salvage` saves nothing and exits with 1 (rule 11). That takes a forged file, or one that joins two copies of the same damaged archive.
+- An undamaged archive that this version packed is no larger after any adds than its whole log packed at once. A joined or older one keeps all its blocks but the last as they are, and becomes one archive once something is added.
 - Adding a day to thirty years takes under a fifth of the processor time of packing them, even when LOG holds them all.
 - If the archive changes while `add` runs, as by another `add`, it saves nothing and exits with 2.
 - If ARCHIVE is a symbolic link, `add` changes the file that it leads to. Another hard link to it keeps the old archive. A kill may leave a hidden file beside it, which the next `add` that saves removes.
