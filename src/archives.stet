@@ -11,7 +11,8 @@
 // Archives that are joined end to end read as their logs joined. If the end of one and the start of
 // the next are lost, the id shows that what's left isn't one archive.
 //
-// The first version's frames start with "CEL1", and have no id. They're read, but not written.
+// The first version's frames start with "CEL1", and have no id. Only `amend` writes one, in place
+// of another. It leaves a frame's id as it was, too, since nothing checks an id against the blocks.
 part proofs/archives
 
 import crc
@@ -54,23 +55,73 @@ pub fn join(blocks: [List<u8>]) -> List<u8> {
   for index, block in blocks {
     invariant archive == first_frames(blocks, index)
 
-    put_frame(edit archive, id, index + 1, blocks.size, block)
+    put_frame(edit archive, id, u64(index + 1), u64(blocks.size), block)
   }
 
   archive
 }
 
-fn put_frame(edit archive: List<u8>, id: u32, number: Size, count: Size, block: [u8]) {
-  claim archive == old archive + frame_bytes(id, number, count, block)
+fn put_frame(edit archive: List<u8>, id: u32?, number: u64, count: u64, block: [u8]) {
+  claim if id is some(known) {
+    archive == old archive + frame_bytes(known, number, count, block)
+  }
 
-  var frame = copy magic.bytes
-  frame.put_le32(id)
-  leb128.put(edit frame, u64(number))
-  leb128.put(edit frame, u64(count))
+  var frame = copy (if id is none { first_magic } else { magic }).bytes
+  if id is some(known) { frame.put_le32(known) }
+  leb128.put(edit frame, number)
+  leb128.put(edit frame, count)
   leb128.put(edit frame, u64(block.size))
   frame.extend(block)
   archive.extend(frame)
   archive.put_le32(crc.crc32(0, frame))
+}
+
+// Returns the archive with these blocks in place of the last in its log's order, and with its
+// damage left as it is. Returns none if it wouldn't then be read that way.
+pub fn amend(archive: [u8], blocks: [List<u8>]) -> List<u8>? {
+  require blocks.size > 0
+  claim if result is some(amended) { is_amended(scan(archive), scan(amended), blocks) }
+
+  found = scan(archive)
+  ordered = found.in_log_order()
+  last = try ordered.last()
+
+  // Later copies of the last frame have to change with it, or they'd no longer be left out.
+  var start = List<u8>(), copied: Size = 0
+  for frame in found.frames {
+    if frame.offset >= last.offset and frame.is_copy_of(last) {
+      start.extend(archive[copied..frame.offset])
+      put_frame(edit start, last.id, last.number, last.count, blocks[0])
+      copied = frame.end
+    }
+  }
+
+  // An archive of one block is never taken for a part or a copy of an earlier one.
+  added = blocks[1..].flat_map(block => join([block]))
+
+  // A frame that has lost just its last byte would take the next frame's "C" for it, one time in
+  // 256. Another byte between them prevents that.
+  for gap in ["", "\n"] {
+    amended = concat([start, archive[copied..], gap, added])
+    if is_amended(found, scan(amended), blocks) { return amended }
+  }
+
+  none
+}
+
+// Whether no fault has gone, and these blocks have taken the place of the last in the log's order.
+pub fn is_amended(before: Scan, after: Scan, blocks: [List<u8>]) -> Bool {
+  (had, has) = (before.in_log_order(), after.in_log_order())
+  kept = had.size - 1
+  after.faults.size >= before.faults.size
+    and kept >= 0
+    and has.size == kept + blocks.size
+    and (every at in 0..kept { has[at].block == had[at].block })
+    and every at in 0..blocks.size { has[kept + at].block == blocks[at] }
+}
+
+fn Frame.is_copy_of(self, other: Frame) -> Bool {
+  @id == other.id and @number == other.number and @count == other.count and @block == other.block
 }
 
 // A smaller block makes a smaller archive, so a rule that pays in its block pays in the archive.
