@@ -2,7 +2,7 @@
 part proofs/additions
 
 import parallel
-import ./archives { Fault, Frame, Scan }
+import ./archives { Fault, Faults, Frame, Scan, refuse }
 import ./blocks
 import ./endings { Ending }
 import ./overlaps
@@ -20,14 +20,46 @@ pub data Counts { added: Size, already_there: Size, added_without_time: Size }
 // There's no archive if nothing is new.
 pub data Addition { archive: List<u8>?, counts: Counts }
 
-// Takes the frames of an archive that has no faults. With `is_all_new`, nothing is skipped, and
-// times aren't compared.
-pub fn add(frames: [Frame], log: [u8], is_all_new: Bool) -> Addition {
-  require frames.size > 0
-  spec held = endings.log_of(frames)
+// An archive whose blocks have all been tried. Its frames are in its log's order.
+pub data Checked { archive: [u8], frames: List<Frame>, ending: Ending, faults: List<Fault> }
 
-  // Damage is reported even if nothing is new. Only a log with nothing to skip can be too early.
-  claim (fails Fault) == not endings.all_unpack(frames)
+// Keeps enough of the archive's end to add a log of that size. Refuses any damage, or with
+// `salvage`, only an archive that has no block left.
+pub fn check(archive: [u8], log_size: Size, salvage: Bool) -> Checked fails Faults {
+  claim succeeds == (is_undamaged(archive) or (salvage and endings.any_unpacks(frames_in(archive))))
+  claim if succeeds { result.archive == archive and result.is_valid(log_size) }
+
+  scan = archives.scan(archive)
+  if not salvage { refuse(scan.faults) }
+  frames = scan.in_log_order()
+  ending = endings.read(frames, log_size)
+  if not salvage { refuse(ending.faults.first_items(1)) }
+  faults = scan.faults + ending.faults
+  if ending.faults.size == frames.size { refuse(faults) }
+  Checked { archive, frames, ending, faults }
+}
+
+pub spec fn Checked.is_valid(self, log_size: Int) -> Bool {
+  @frames == frames_in(@archive)
+    and @frames.size > 0
+    and @faults.is_empty() == is_undamaged(@archive)
+    and endings.is_end_of(endings.log_of(@frames), @ending.text, log_size)
+}
+
+pub spec fn is_undamaged(archive: [u8]) -> Bool {
+  archives.scan(archive).faults.is_empty() and endings.all_unpack(archives.scan(archive).frames)
+}
+
+// The frames that `unpack --salvage` tries.
+pub spec fn frames_in(archive: [u8]) -> [Frame] { archives.scan(archive).in_log_order() }
+
+// Takes an archive that has no faults. With `is_all_new`, nothing is skipped, and times aren't
+// compared.
+pub fn add(checked: Checked, log: [u8], is_all_new: Bool) -> Addition {
+  proved require checked.is_valid(log.size) and checked.faults.is_empty()
+  spec held = endings.log_of(checked.frames)
+
+  // Only a log with nothing to skip can be too early.
   claim if fails StartsEarlier(_) { not is_all_new and overlaps.is_longest(held, log, 0) }
 
   claim if succeeds { is_addition(result.archive, held, log, is_all_new) }
@@ -42,11 +74,9 @@ pub fn add(frames: [Frame], log: [u8], is_all_new: Bool) -> Addition {
   }
 
   // So a second add of the same log changes nothing.
-  claim if endings.all_unpack(frames) and ends_with_log(held, log) and not is_all_new {
-    succeeds and result.archive is none
-  }
+  claim if ends_with_log(held, log) and not is_all_new { succeeds and result.archive is none }
 
-  ending = endings.read(frames, log.size)
+  ending = checked.ending
   skipped = if is_all_new { 0 } else { overlaps.longest(ending.text, log) }
   proof if not is_all_new { the_end_is_enough(held, ending.text, log, skipped) }
   counts = count_lines(log, skipped)
@@ -54,7 +84,7 @@ pub fn add(frames: [Frame], log: [u8], is_all_new: Bool) -> Addition {
   if skipped == 0 and not is_all_new and starts_earlier(log, ending) { fail StartsEarlier {} }
 
   gap: Str = if skipped == 0 and is_mid_line(ending.text) { "\n" } else { "" }
-  Addition { archive: extend(frames, concat([gap, log[skipped..]])), counts }
+  Addition { archive: extend(checked.frames, concat([gap, log[skipped..]])), counts }
 }
 
 // What adding a log makes of an archive that held this, for proofs. None is for no change.

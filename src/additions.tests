@@ -48,8 +48,25 @@ test "an older archive's blocks are kept as they are, but for the last" {
   expect after.map(frame => Int(frame.count)) == [3, 3, 3]
 }
 
+test "damage is refused, or with salvage is listed, unless there's no block left" {
+  (good, forged) = (archive_of(["a\n"]), archives.join([[1, 2, 3]]))
+  at_start: List<Fault> = [:damaged(0)]
+  expect check(forged + forged + good, 9, salvage: false) fails Faults { all } and all == at_start
+  expect check(forged, 9, each(false, true)) fails Faults { all } and all == at_start
+  expect check("a\n", 9, salvage: true) fails Faults { all: [:not_an_archive] }
+
+  archive = concat([forged, good, "damage", good])
+  checked = check(archive, 9, salvage: true)
+  expect checked.faults == [:damaged(forged.size + good.size), :damaged(0)]
+  expect checked.ending.text == "a\na\n".bytes
+}
+
+fn add_to(archive: [u8], log: [u8], is_all_new: Bool) -> Addition {
+  add(check(archive, log.size, salvage: false), log, is_all_new)
+}
+
 fn adding(held: Str, log: Str, is_all_new: Bool = false) -> Addition {
-  add(archives.scan(archive_of([held])).frames, log, is_all_new)
+  add_to(archive_of([held]), log, is_all_new)
 }
 
 fn log_after(held: Str, log: Str, is_all_new: Bool = false) -> Text? {
@@ -160,15 +177,15 @@ test "night after night, it's what packing the whole log gives, and a second add
     kept = text.first_items(written).split_inclusive('\n').last_items(night.lines_kept % 8)
     log = kept.flat_map(line => line)
     (after, counts) = plain_add(held, log, night.is_all_new) else {
-      expect add(archives.scan(archive).frames, log, night.is_all_new) fails StartsEarlier {}
+      expect add_to(archive, log, night.is_all_new) fails StartsEarlier {}
       continue
     }
 
-    addition = add(archives.scan(archive).frames, log, night.is_all_new)
+    addition = add_to(archive, log, night.is_all_new)
     expect addition.counts == counts and (addition.archive is none) == (after == held)
     if addition.archive is some(larger) { archive = larger }
     held = after
     expect archive == archives.join([blocks.pack(held).block])
-    expect add(archives.scan(archive).frames, log, is_all_new: false).archive is none
+    expect add_to(archive, log, is_all_new: false).archive is none
   }
 }

@@ -38,6 +38,12 @@ Fault is Shown {
   }
 }
 
+pub data Faults { all: List<Fault> }
+
+pub fn refuse(faults: [Fault]) {
+  if not faults.is_empty() { fail Faults { all: faults } }
+}
+
 pub data Frame { offset: Size, end: Size, id: u32?, number: u64, count: u64, block: [u8] }
 
 pub fn join(blocks: [List<u8>]) -> List<u8> {

@@ -7,14 +7,17 @@ import ./blocks
 import ./overlaps
 import ./stamps { Stamp }
 
-// The log's last lines, and the last time in the lines before those.
-pub type Ending { pub readonly text: List<u8> = [], earlier_time: Stamp? = none }
+pub type Ending {
+  pub readonly text: List<u8> = [],       // the log's last lines
+  earlier_time: Stamp? = none,            // the last time in the lines before those
+  pub readonly faults: List<Fault> = [],  // one for each block that was left out
+}
 
-// Keeps at least `size` bytes, or else the whole log. Fails at the first block that can't be
-// unpacked.
-pub fn read(frames: [Frame], size: Size) -> Ending fails Fault {
-  claim succeeds == all_unpack(frames)
-  claim if succeeds { is_end_of(log_of(frames), result.text, size) }
+// Keeps at least `size` bytes, or else the whole log. Leaves out a block that can't be unpacked.
+pub fn read(frames: [Frame], size: Size) -> Ending {
+  claim result.faults.is_empty() == all_unpack(frames)
+  claim (result.faults.size < frames.size) == any_unpacks(frames)
+  claim is_end_of(log_of(frames), result.text, size)
 
   var ending = Ending {}
   spec var done = 0
@@ -25,10 +28,16 @@ pub fn read(frames: [Frame], size: Size) -> Ending fails Fault {
     prove batch == frames[done..done + batch.size]
     texts = parallel.map(batch, frame => some(blocks.unpack(frame.block)) catch _ { none })
     for index, found in texts {
-      invariant all_unpack(frames[..done + index])
+      invariant ending.faults.is_empty() == all_unpack(frames[..done + index])
+      invariant ending.faults.size <= done + index
+        and (ending.faults.size < done + index) == any_unpacks(frames[..done + index])
       invariant is_end_of(log_of(frames[..done + index]), ending.text, size)
 
-      text = found else fail Fault.damaged(batch[index].offset)
+      text = found else {
+        ending.faults.push(:damaged(batch[index].offset))
+        continue
+      }
+
       ending.text.extend(text)
       ending.shorten(size)
     }
@@ -50,6 +59,10 @@ pub spec fn all_unpack(frames: [Frame]) -> Bool {
   every frame in frames { blocks.unpack(frame.block) succeeds }
 }
 
+pub spec fn any_unpacks(frames: [Frame]) -> Bool {
+  any frame in frames { blocks.unpack(frame.block) succeeds }
+}
+
 // Whether it's the whole log, or its last lines and at least that many bytes.
 pub spec fn is_end_of(log: [u8], end: [u8], size: Int) -> Bool {
   log.ends_with(end)
@@ -59,7 +72,7 @@ pub spec fn is_end_of(log: [u8], end: [u8], size: Int) -> Bool {
 
 // Drops whole lines, and keeps at least `size` bytes. In joined archives, a line may span blocks.
 fn Ending.shorten(edit self, size: Size) {
-  claim is_end_of(old @text, @text, size)
+  claim is_end_of(old @text, @text, size) and @faults == old @faults
 
   // Waiting until half can go saves moving the rest for each of thousands of small blocks.
   if @text.size < 2 * size { return }

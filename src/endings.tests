@@ -38,12 +38,12 @@ test "wherever the blocks were cut, it has the log's last lines and its last tim
   expect ending.last_time() == log.split_inclusive('\n').filter_map(line => time_on(line)).last()
 }
 
-test "the first block that can't be unpacked is reported, however far it is from the end" {
+test "each block that can't be unpacked is reported and left out, however far it is from the end" {
   var packed = List.filled(70, blocks.pack("a\n").block)
-  index = each(0, 1, 40, 69)
-  for forged in [index, 69] { packed[forged] = [1, 2, 3] }
+  forged = [each(0, 1, 40, 68), 69]
+  for index in forged { packed[index] = [1, 2, 3] }
   archive = archives.join(packed)
   frames = archives.scan(archive).frames
-  offset = frames[index].offset
-  expect read(frames, 1) fails :damaged(at) and at == offset
+  expect read(frames, 1).faults == forged.map(index => Fault.damaged(frames[index].offset))
+  expect read(frames, 1000).text == "a\n".repeat(68).bytes
 }

@@ -7,7 +7,7 @@ import io
 import parallel
 import system
 import ./additions { StartsEarlier }
-import ./archives { Fault, Frame, Scan }
+import ./archives { Fault, Faults, Frame, Scan, refuse }
 import ./blocks
 import ./endings
 import ./range_coder { Damaged }
@@ -77,7 +77,6 @@ ExplainOptions is cli.Cli
 
 data ArchiveExists {}
 data LogIsArchive {}
-data Faults { all: List<Fault> }
 
 data Total {
   blocks: List<List<u8>> = [],
@@ -201,12 +200,8 @@ fn add_log(log_path: Path?, archive_path: Path, is_all_new: Bool) {
 
   seen = file_changes.snapshot(archive_path)
   archive = seen.bytes else fail io.error(archive_path, :missing)
-  scan = archives.scan(archive)
-  refuse(scan.faults)
-  addition = additions.add(scan.frames, log, is_all_new) catch Fault(fault) {
-    fail Faults { all: [fault] }
-  }
-
+  checked = additions.check(archive, log.size, salvage: false)
+  addition = additions.add(checked, log, is_all_new)
   if addition.archive is some(larger) {
     // If another add has saved since the snapshot, this fails, and so keeps that one's lines.
     seen.replace_if_unchanged(archive_path, larger)
@@ -259,10 +254,6 @@ fn unpack(archive_path: Path, out: Path?, salvage: Bool) {
     out,
     frame => blocks.unpack(frame.block),
   )
-}
-
-fn refuse(faults: [Fault]) {
-  if not faults.is_empty() { fail Faults { all: faults } }
 }
 
 fn explain(archive_path: Path, options: ExplainOptions) {
