@@ -14,6 +14,9 @@ const hour_in_millis = 3_600_000
 // The log is probably the wrong one.
 pub data StartsEarlier {}
 
+// The damage is such that new lines wouldn't be found after it.
+pub data CannotAmend {}
+
 // Counts a log's lines. One that's partly new counts as added.
 pub data Counts { added: Size, already_there: Size, added_without_time: Size }
 
@@ -50,25 +53,26 @@ pub spec fn is_undamaged(archive: [u8]) -> Bool {
   archives.scan(archive).faults.is_empty() and endings.all_unpack(archives.scan(archive).frames)
 }
 
-// The frames that `unpack --salvage` tries.
+// The frames that `unpack --salvage` tries, and the log that it gives.
 pub spec fn frames_in(archive: [u8]) -> [Frame] { archives.scan(archive).in_log_order() }
+pub spec fn log_in(archive: [u8]) -> [u8] { endings.log_of(frames_in(archive)) }
 
-// Takes an archive that has no faults. With `is_all_new`, nothing is skipped, and times aren't
-// compared.
+// With `is_all_new`, nothing is skipped, and times aren't compared.
 pub fn add(checked: Checked, log: [u8], is_all_new: Bool) -> Addition {
-  proved require checked.is_valid(log.size) and checked.faults.is_empty()
-  spec held = endings.log_of(checked.frames)
+  proved require checked.is_valid(log.size)
+  spec held = log_in(checked.archive)
 
   // Only a log with nothing to skip can be too early.
   claim if fails StartsEarlier(_) { not is_all_new and overlaps.is_longest(held, log, 0) }
+  claim if fails CannotAmend(_) { not is_undamaged(checked.archive) }
 
   claim if succeeds { is_addition(result.archive, held, log, is_all_new) }
 
   // Nothing is lost: the archive starts with all that it held, and ends with all of the log.
-  claim if succeeds and result.archive is some(archive) { keeps(archives.scan(archive), held) }
+  claim if succeeds and result.archive is some(larger) { keeps(larger, checked.archive) }
   claim if succeeds {
     match result.archive {
-      some(archive) => ends_with_log(endings.log_of(archives.scan(archive).frames), log)
+      some(larger) => ends_with_log(log_in(larger), log)
       none => ends_with_log(held, log)
     }
   }
@@ -84,7 +88,12 @@ pub fn add(checked: Checked, log: [u8], is_all_new: Bool) -> Addition {
   if skipped == 0 and not is_all_new and starts_earlier(log, ending) { fail StartsEarlier {} }
 
   gap: Str = if skipped == 0 and is_mid_line(ending.text) { "\n" } else { "" }
-  Addition { archive: extend(checked.frames, concat([gap, log[skipped..]])), counts }
+  text = concat([gap, log[skipped..]])
+  if checked.faults.is_empty() {
+    return Addition { archive: extend(checked.frames, text), counts }
+  }
+
+  Addition { archive: extend_damaged(checked.archive, checked.frames, text), counts }
 }
 
 // What adding a log makes of an archive that held this, for proofs. None is for no change.
@@ -92,8 +101,7 @@ pub spec fn is_addition(archive: [u8]?, held: [u8], log: [u8], is_all_new: Bool)
   any skipped in 0..=log.size {
     (if is_all_new { skipped == 0 } else { overlaps.is_longest(held, log, skipped) })
       and match archive {
-        some(larger) =>
-          skipped < log.size and unpacks_to(archives.scan(larger), log_after(held, log, skipped))
+        some(larger) => skipped < log.size and log_in(larger) == log_after(held, log, skipped)
         none => skipped == log.size
       }
   }
@@ -109,10 +117,9 @@ spec fn log_after(held: [u8], log: [u8], skipped: Int) -> [u8] {
   }
 }
 
-pub spec fn keeps(scan: Scan, held: [u8]) -> Bool {
-  scan.faults.is_empty()
-    and endings.all_unpack(scan.frames)
-    and endings.log_of(scan.frames).starts_with(held)
+// Whether it starts with all that the archive held, and neither hides damage nor adds any.
+pub spec fn keeps(larger: [u8], archive: [u8]) -> Bool {
+  is_undamaged(larger) == is_undamaged(archive) and log_in(larger).starts_with(log_in(archive))
 }
 
 spec fn ends_with_log(held: [u8], log: [u8]) -> Bool {
@@ -169,6 +176,33 @@ fn extend(frames: [Frame], text: [u8]) -> List<u8> {
 
   proof log_after_repacking(frames, found, pieces)
   archive
+}
+
+// Adds the text to what can be salvaged. Making one archive of that would hide the damage, so it's
+// all left where it is.
+fn extend_damaged(archive: [u8], frames: [Frame], text: [u8]) -> List<u8> fails CannotAmend {
+  proved require frames == frames_in(archive) and frames.size > 0 and not is_undamaged(archive)
+  claim if succeeds {
+    log_in(result) == log_in(archive) + text and not is_undamaged(result)
+  }
+
+  last = frames[frames.size - 1]
+  reopened = text_to_repack(last, archive.size)
+  rest = concat([reopened else [], text])
+  pieces = blocks.split(rest)
+  var packed = parallel.map(pieces, piece => blocks.pack(piece).block)
+  if reopened is none { packed.insert(0, copy last.block) }
+  archives.amend(archive, packed) else fail CannotAmend {}
+}
+
+// Returns the last block's text, if new text belongs in that block. It doesn't if that would put it
+// before later damage, unless a line is unfinished. A line that spanned two blocks could be joined
+// to half of another if one of them were lost, and so make up an event.
+fn text_to_repack(last: Frame, archive_size: Size) -> List<u8>? {
+  claim if result is some(text) { blocks.unpack(last.block) returns back and back == text }
+
+  text = blocks.unpack(last.block) catch _ { return none }
+  if last.end == archive_size or is_mid_line(text) { text } else { none }
 }
 
 // Whether the archive has no faults, and its blocks unpack to this log.

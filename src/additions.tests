@@ -6,7 +6,7 @@ fn archive_of(texts: [Str]) -> List<u8> {
 
 fn extended(archive: [u8], text: Str) -> List<u8> { extend(archives.scan(archive).frames, text) }
 
-fn log_in(archive: [u8]) -> List<u8> {
+fn unpacked(archive: [u8]) -> List<u8> {
   scan = archives.scan(archive)
   expect scan.faults.is_empty()
   scan.frames.flat_map(frame => blocks.unpack(frame.block))
@@ -27,7 +27,7 @@ test "new blocks are begun as the last one fills" {
 test "joined archives become one, so no part can be lost, repeated or moved" {
   joined = concat([archive_of(["a\n"]), archive_of(["b\n"]), archive_of(["c\n"])])
   archive = extended(joined, "d\n")
-  expect log_in(archive) == "a\nb\nc\nd\n".bytes
+  expect unpacked(archive) == "a\nb\nc\nd\n".bytes
 
   parts = archives.scan(archive).frames.map(frame => copy archive[frame.offset..frame.end])
   order = [each(0..3), each(0..3), each(0..3), each(0..3)][..each(1..=4)]
@@ -41,7 +41,7 @@ const pairings_first: [u8] = embed "../test/pairings_first.cel"
 test "an older archive's blocks are kept as they are, but for the last" {
   joined = concat([pairings_first, four_weeks, four_weeks])
   archive = extended(joined, "new\n")
-  expect log_in(archive) == concat([log_in(joined), "new\n"])
+  expect unpacked(archive) == concat([unpacked(joined), "new\n"])
 
   (before, after) = (archives.scan(joined).frames, archives.scan(archive).frames)
   expect after[0].block == before[0].block and after[1].block == before[1].block
@@ -70,7 +70,7 @@ fn adding(held: Str, log: Str, is_all_new: Bool = false) -> Addition {
 }
 
 fn log_after(held: Str, log: Str, is_all_new: Bool = false) -> Text? {
-  adding(held, log, is_all_new).archive.map(archive => log_in(archive).utf8_lossy())
+  adding(held, log, is_all_new).archive.map(archive => unpacked(archive).utf8_lossy())
 }
 
 test "what's already there is skipped, and a half-written line is completed" {
@@ -187,5 +187,119 @@ test "night after night, it's what packing the whole log gives, and a second add
     held = after
     expect archive == archives.join([blocks.pack(held).block])
     expect add_to(archive, log, is_all_new: false).archive is none
+  }
+}
+
+// What `unpack --salvage` gives.
+fn salvaged(archive: [u8]) -> List<u8> {
+  archives.scan(archive).in_log_order().flat_map(frame => blocks.unpack(frame.block) catch _ { [] })
+}
+
+// Returns the damaged archive as it is after an add, which has to leave it damaged.
+fn after_salvage_add(archive: [u8], log: [u8], is_all_new: Bool = false) -> List<u8> {
+  addition = add(check(archive, log.size, salvage: true), log, is_all_new)
+  after = addition.archive else copy archive
+  expect check(after, 0, salvage: false) fails Faults { .. }
+  after
+}
+
+fn with_flipped_block(archive: [u8], index: Size) -> List<u8> {
+  var flipped = copy archive
+  flipped[archives.scan(archive).frames[index].end - 5] ^= 1
+  flipped
+}
+
+fn texts_in(archive: [u8]) -> List<Text> {
+  archives.scan(archive).in_log_order().map(frame => blocks.unpack(frame.block).utf8_lossy())
+}
+
+test "a damaged archive's last block takes each night's lines, until it's full" {
+  full = ("a".repeat(1023) + "\n").repeat(4096)
+  var archive = with_flipped_block(archive_of(["a\n", "b\n", "c\n"]), 1)
+  for log in ["d\n", "e\n"] { archive = after_salvage_add(archive, log) }
+  expect texts_in(archive) == ["a\n", "c\nd\ne\n"]
+
+  for log in [full + full + "f\n", "g\n"] { archive = after_salvage_add(archive, log) }
+  expect texts_in(archive) == ["a\n", "c\nd\ne\n" + full, full, "f\ng\n"]
+}
+
+test "new lines follow a damaged last block, and a log that still has its lines brings them back" {
+  archive = with_flipped_block(archive_of(["a\n", "b\n"]), 1)
+  expect after_salvage_add(archive, "c\n") == archive + archive_of(["c\n"])
+  expect salvaged(after_salvage_add(archive, "a\nb\nc\n")) == "a\nb\nc\n".bytes
+}
+
+test "a line is finished in the block that began it, even with damage after that" {
+  archive = concat(["damage", archive_of(["a\n", "front_do"]), each("", "damage")])
+  expect texts_in(after_salvage_add(archive, "front_door\nb")) == ["a\n", "front_door\nb"]
+  expect texts_in(after_salvage_add(archive, "b")) == ["a\n", "front_do\nb"]
+}
+
+test "a log that reaches back across the lost lines is too early, and a later one isn't" {
+  days = ["07", "08", "09", "10"].map(day => "2027-01-{day}T06:00:00 heating on\n")
+  archive = with_flipped_block(archive_of([days[0], days[1], days[2]]), 1)
+  expect after_salvage_add(archive, days[each(0, 1)..].join("")) fails StartsEarlier {}
+  expect salvaged(after_salvage_add(archive, days[each(2, 3)..].join("")))
+    == concat([days[0], days[2], days[3]])
+}
+
+// What can happen to the card, at some 65,536th of the way through the file.
+type Mishap =
+  | flip(place: u16, bit: u8)
+  | cut_end(size: u8)
+  | repeat_from(place: u16)
+  | swap_at(place: u16)
+  | join_forged
+  | nothing
+
+fn Mishap.strike(self, archive: [u8]) -> List<u8> {
+  var struck = copy archive
+  match self {
+    :flip(place, bit) => struck[archive.size * place / 65_536] ^= u8(1) << (bit % 8)
+    :cut_end(size) => struck.truncate(max(archive.size - size % 64, 1))
+    :repeat_from(place) => struck.extend(archive[archive.size * place / 65_536..])
+    :swap_at(place) => {
+      at = archive.size * place / 65_536
+      struck = concat([archive[at..], archive[..at]])
+    }
+    :join_forged => struck.extend(archives.join([[1, 2, 3]]))
+    :nothing => {}
+  }
+
+  struck
+}
+
+type HardNights = List<(Mishap, Night)> where it.size <= 6
+
+test "whatever befalls the card, salvage gives what it gave and then what's new, night after night" (
+  lines: List<generated.Line>,
+  nights: HardNights,
+) {
+  text = generated.log_text(lines)
+  var archive = archive_of(["a\n", "b\n", "c\n", "d\n", "e\n"]), written = 0
+  for (mishap, night) in nights {
+    archive = mishap.strike(archive)
+    written += night.written
+    kept = text.first_items(written).split_inclusive('\n').last_items(night.lines_kept % 8)
+    log = kept.flat_map(line => line)
+    checked = check(archive, log.size, salvage: true) catch _ {
+      expect salvaged(archive).is_empty()
+      return
+    }
+
+    held = salvaged(archive)
+    (after, counts) = plain_add(held, log, night.is_all_new) else {
+      expect add(checked, log, night.is_all_new) fails StartsEarlier {}
+      continue
+    }
+
+    faults = checked.faults.size
+    addition = add(checked, log, night.is_all_new)
+    expect addition.counts == counts and (addition.archive is none) == (after == held)
+    if addition.archive is some(larger) { archive = larger }
+    expect salvaged(archive) == after
+
+    again = check(archive, log.size, salvage: true)
+    expect again.faults.size == faults and add(again, log, is_all_new: false).archive is none
   }
 }

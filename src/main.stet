@@ -6,7 +6,7 @@ import file_details
 import io
 import parallel
 import system
-import ./additions { StartsEarlier }
+import ./additions { CannotAmend, StartsEarlier }
 import ./archives { Fault, Faults, Frame, Scan, refuse }
 import ./blocks
 import ./endings
@@ -37,9 +37,8 @@ claim before file_changes.Snapshot.replace_if_unchanged(_, path, _) {
 
 claim before file_changes.Snapshot.replace_if_unchanged(seen, _, larger) {
   seen.bytes is some(archive)
-    and archives.scan(archive).faults.is_empty()
-    and endings.all_unpack(archives.scan(archive).frames)
-    and additions.keeps(archives.scan(larger), endings.log_of(archives.scan(archive).frames))
+    and additions.is_undamaged(archive)
+    and additions.keeps(larger, archive)
 }
 
 // Compresses a household's log, which has lines such as: 2027-01-08T17:04:05 hall_light off
@@ -220,7 +219,7 @@ fn add_log(log_path: Path?, archive_path: Path, is_all_new: Bool) {
 // Whether that's what becomes of the archive, given the log that was read. None is for no change.
 spec fn adds_the_log(archive: [u8], larger: [u8]?, is_all_new: Bool) -> Bool {
   any io.Reader.read_all(_, _) returned log {
-    additions.is_addition(larger, endings.log_of(archives.scan(archive).frames), log, is_all_new)
+    additions.is_addition(larger, additions.log_in(archive), log, is_all_new)
   }
 }
 
@@ -356,6 +355,7 @@ fn main() -> u8 {
         2,
         "celog: that log starts earlier than the archive ends, so it may be the wrong one",
       )
+      CannotAmend(_) => io.report(1, "celog: that archive is too damaged to add to")
       io.Error(error) => io.report(2, "celog: {error}")
     }
   }
