@@ -29,7 +29,7 @@ pub data Checked { archive: [u8], frames: List<Frame>, ending: Ending, faults: L
 // Keeps enough of the archive's end to add a log of that size. Refuses any damage, or with
 // `salvage`, only an archive that has no block left.
 pub fn check(archive: [u8], log_size: Size, salvage: Bool) -> Checked fails Faults {
-  claim succeeds == (is_undamaged(archive) or (salvage and endings.any_unpacks(frames_in(archive))))
+  claim succeeds == can_add_to(archive, salvage)
   claim if succeeds { result.archive == archive and result.is_valid(log_size) }
 
   scan = archives.scan(archive)
@@ -47,6 +47,10 @@ pub spec fn Checked.is_valid(self, log_size: Int) -> Bool {
     and @frames.size > 0
     and @faults.is_empty() == is_undamaged(@archive)
     and endings.is_end_of(endings.log_of(@frames), @ending.text, log_size)
+}
+
+pub spec fn can_add_to(archive: [u8], salvage: Bool) -> Bool {
+  is_undamaged(archive) or (salvage and endings.any_unpacks(frames_in(archive)))
 }
 
 pub spec fn is_undamaged(archive: [u8]) -> Bool {

@@ -9,7 +9,6 @@ import system
 import ./additions { CannotAmend, StartsEarlier }
 import ./archives { Fault, Faults, Frame, Scan, refuse }
 import ./blocks
-import ./endings
 import ./range_coder { Damaged }
 import ./reports
 import ./samples
@@ -29,16 +28,18 @@ claim never uses files except [
 
 claim before file_changes.SaveBatch.stage(_, _, _, options, _) { options.overwrite is :nothing }
 
-// Only the ARCHIVE of an `add` is replaced, only if it has no damage, and only by one that keeps
-// all that it held.
-claim before file_changes.Snapshot.replace_if_unchanged(_, path, _) {
-  any cli.read<Command>(_, _, _, _, _) returned :add(_, archive, _) { path == archive.path() }
+// Only the ARCHIVE of an `add` is replaced, only if it has no damage or there's `--salvage`, and
+// only by one that keeps all that it held, and is damaged if it was.
+claim before file_changes.Snapshot.replace_if_unchanged(seen, path, _) {
+  any cli.read<Command>(_, _, _, _, _) returned :add(_, file, options) {
+    path == file.path()
+      and seen.bytes is some(archive)
+      and additions.can_add_to(archive, options.salvage)
+  }
 }
 
 claim before file_changes.Snapshot.replace_if_unchanged(seen, _, larger) {
-  seen.bytes is some(archive)
-    and additions.is_undamaged(archive)
-    and additions.keeps(larger, archive)
+  seen.bytes is some(archive) and additions.keeps(larger, archive)
 }
 
 // Compresses a household's log, which has lines such as: 2027-01-08T17:04:05 hall_light off
@@ -56,7 +57,8 @@ Command is cli.Cli
 type Days = Int where 0 <= it <= 2_900_000
 
 data AddOptions {
-  all: Bool,  // add every line, even if it's already there or is earlier than the archive's end
+  all: Bool,      // add every line, even if it's already there or is earlier than the archive's end
+  salvage: Bool,  // if the archive is damaged, say so, and add after the blocks that aren't
 }
 
 AddOptions is cli.Cli
@@ -175,20 +177,19 @@ fn read_block(edit reader: io.Reader) -> Piece? {
   if text.is_empty() { none } else { Piece { offset, text } }
 }
 
-fn add_log(log_path: Path?, archive_path: Path, is_all_new: Bool) {
+fn add_log(log_path: Path?, archive_path: Path, is_all_new: Bool, salvage: Bool) {
   // All that's new in the log is saved at once.
   claim file_changes.Snapshot.replace_if_unchanged.calls.size <= 1
   claim before file_changes.Snapshot.replace_if_unchanged(seen, _, larger) {
     seen.bytes is some(archive) and adds_the_log(archive, larger, is_all_new)
   }
 
-  // It only succeeds if the archive has no damage, and it has been saved or nothing is new.
+  // It only succeeds if the archive can be added to, and it has been saved or nothing is new.
   claim if succeeds {
     any file_changes.snapshot(path, _) returned seen {
       path == archive_path
         and seen.bytes is some(archive)
-        and archives.scan(archive).faults.is_empty()
-        and endings.all_unpack(archives.scan(archive).frames)
+        and additions.can_add_to(archive, salvage)
         and (file_changes.Snapshot.replace_if_unchanged returned _
           or adds_the_log(archive, none, is_all_new))
     }
@@ -199,7 +200,10 @@ fn add_log(log_path: Path?, archive_path: Path, is_all_new: Bool) {
 
   seen = file_changes.snapshot(archive_path)
   archive = seen.bytes else fail io.error(archive_path, :missing)
-  checked = additions.check(archive, log.size, salvage: false)
+  checked = additions.check(archive, log.size, salvage)
+
+  // This comes first, since lost lines may be why the log is refused.
+  report(checked.faults)
   addition = additions.add(checked, log, is_all_new)
   if addition.archive is some(larger) {
     // If another add has saved since the snapshot, this fails, and so keeps that one's lines.
@@ -332,7 +336,7 @@ fn save_new_with<E>(path: Path, fill: fn(fn([u8]) fails io.Error) fails E | io.E
 fn run(command: Command) {
   match command {
     :pack(log, archive) => pack(log.path(), archive.path())
-    :add(log, archive, options) => add_log(log.path(), archive.path(), options.all)
+    :add(log, archive, options) => add_log(log.path(), archive.path(), options.all, options.salvage)
     :unpack(archive, options) => unpack(archive.path(), options.out?.path(), options.salvage)
     :explain(archive, options) => explain(archive.path(), options)
     :sample(days) => io.with_stdout(add => {
@@ -341,12 +345,16 @@ fn run(command: Command) {
   }
 }
 
+fn report(faults: [Fault]) {
+  for fault in faults { _ = io.report(1, "celog: {fault}") }
+}
+
 fn main() -> u8 {
   command = cli.read<Command>("celog") catch e { return cli.report(e) }
   run(command) catch e {
     return match e {
       Faults(faults) => {
-        for fault in faults.all { _ = io.report(1, "celog: {fault}") }
+        report(faults.all)
         1
       }
       ArchiveExists(_) => io.report(2, "celog: that archive already exists, and is never replaced")
