@@ -48,3 +48,10 @@ done
 wait
 sort log succeeded > expected
 "$PROGRAM" unpack raced.cel | sort | cmp - expected
+
+# A script goes by the exit code, even if the damage can't be reported.
+{ echo damage; cat log.cel; } > damaged.cel
+echo "bell 1" | "$PROGRAM" add - damaged.cel --salvage 2> /dev/full
+echo "bell 2" | "$PROGRAM" add - damaged.cel --salvage 2>&-
+{ cat log; echo "bell 1"; echo "bell 2"; } > expected
+"$PROGRAM" unpack damaged.cel --salvage | cmp - expected

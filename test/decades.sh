@@ -41,3 +41,25 @@ lost=$(($(wc -c < log) - $(wc -c < salvaged)))
 parted=$(cmp log salvaged | sed 's/.* \([0-9]*\), line.*/\1/')
 tail -c +"$parted" salvaged > end
 tail -c +$((parted + lost)) log | cmp - end
+
+# With --salvage, two more days go in all the same, as quickly, and the damage is still reported.
+"$PROGRAM" sample 10960 | tail -c +$(($(wc -c < log) + 1)) > later
+head -c 10000 later > half
+for name in half later; do
+  adding=$(processor_time "$PROGRAM" add "$name" added.cel --salvage 2> warned)
+  echo "adding $name to a damaged archive took $adding ms"
+  cmp warned err
+  [ $((adding * 5)) -lt "$packing" ]
+done
+
+code=0
+"$PROGRAM" unpack added.cel --salvage -o more 2> warned || code=$?
+[ "$code" = 1 ]
+cmp warned err
+cat salvaged later | cmp - more
+
+# The whole log reaches back across the lost lines, so it's too early.
+code=0
+"$PROGRAM" add log added.cel --salvage 2> err || code=$?
+[ "$code" = 2 ]
+grep -q 'earlier' err
