@@ -57,8 +57,14 @@ pub spec fn is_undamaged(archive: [u8]) -> Bool {
   archives.scan(archive).faults.is_empty() and endings.all_unpack(archives.scan(archive).frames)
 }
 
-// The frames that `unpack --salvage` tries, and the log that it gives.
-pub spec fn frames_in(archive: [u8]) -> [Frame] { archives.scan(archive).in_log_order() }
+// The frames that `unpack --salvage` tries. Both cases are `in_log_order`, but a proof would have
+// to show that it returns.
+pub spec fn frames_in(archive: [u8]) -> [Frame] {
+  scan = archives.scan(archive)
+  if scan.faults.is_empty() { scan.frames } else { scan.in_log_order() }
+}
+
+// What `unpack --salvage` gives.
 pub spec fn log_in(archive: [u8]) -> [u8] { endings.log_of(frames_in(archive)) }
 
 // With `is_all_new`, nothing is skipped, and times aren't compared.
@@ -93,11 +99,15 @@ pub fn add(checked: Checked, log: [u8], is_all_new: Bool) -> Addition {
 
   gap: Str = if skipped == 0 and is_mid_line(ending.text) { "\n" } else { "" }
   text = concat([gap, log[skipped..]])
-  if checked.faults.is_empty() {
-    return Addition { archive: extend(checked.frames, text), counts }
+  larger = if checked.faults.is_empty() {
+    extend(checked.frames, text)
+  } else {
+    extend_damaged(checked.archive, checked.frames, text)
   }
 
-  Addition { archive: extend_damaged(checked.archive, checked.frames, text), counts }
+  prove log_in(larger) == held + text
+  prove held + text == log_after(held, log, skipped)
+  Addition { archive: larger, counts }
 }
 
 // What adding a log makes of an archive that held this, for proofs. None is for no change.
@@ -178,7 +188,7 @@ fn extend(frames: [Frame], text: [u8]) -> List<u8> {
     blocks.unpack(found[last + at].block) returns back and back == pieces[at]
   }
 
-  proof log_after_repacking(frames, found, pieces)
+  proof log_after_repacking(frames, found, last, pieces)
   archive
 }
 
@@ -196,7 +206,14 @@ fn extend_damaged(archive: [u8], frames: [Frame], text: [u8]) -> List<u8> fails 
   pieces = blocks.split(rest)
   var packed = parallel.map(pieces, piece => blocks.pack(piece).block)
   if reopened is none { packed.insert(0, copy last.block) }
-  archives.amend(archive, packed) else fail CannotAmend {}
+  larger = archives.amend(archive, packed) else fail CannotAmend {}
+
+  spec found = frames_in(larger)
+  spec kept = frames.size - 1 + Int(reopened is none)
+  prove every at in 0..kept { found[at].block == frames[at].block }
+  prove every at in 0..pieces.size { endings.text_of(found[kept + at].block) == pieces[at] }
+  proof log_after_repacking(frames, found, kept, pieces)
+  larger
 }
 
 // Returns the last block's text, if new text belongs in that block. It doesn't if that would put it

@@ -94,7 +94,9 @@ pub fn amend(archive: [u8], blocks: [List<u8>]) -> List<u8>? {
 
   // Later copies of the last frame have to change with it, or they'd no longer be left out.
   var start = List<u8>(), copied: Size = 0
-  for frame in found.frames {
+  for index, frame in found.frames {
+    invariant copied <= if index == 0 { 0 } else { found.frames[index - 1].end }
+
     if frame.offset >= last.offset and frame.is_copy_of(last) {
       start.extend(archive[copied..frame.offset])
       put_frame(edit start, last.id, last.number, last.count, blocks[0])
@@ -195,6 +197,9 @@ pub fn scan(archive: [u8]) -> Scan {
     result.frames.last()?.end == archive.size and are_adjacent(result.frames)
   }
 
+  // Frames never overlap.
+  claim are_apart(result.frames)
+
   // With no faults, each frame has all the others of its archive around it, in order.
   claim if result.faults.is_empty() {
     every index in 0..result.frames.size { has_siblings(result.frames, index) }
@@ -222,6 +227,7 @@ pub fn scan(archive: [u8]) -> Scan {
       checksums.bytes == archive and not faults.is_empty()
     }
 
+    invariant are_apart(frames) and (frames.last()?.end else 0) <= offset
     invariant if faults.is_empty() {
       not is_after_damage
         and offset == (frames.last()?.end else 0)
@@ -342,6 +348,10 @@ spec fn are_adjacent(frames: [Frame]) -> Bool {
   every index, frame in frames {
     frame.offset == if index == 0 { 0 } else { frames[index - 1].end }
   }
+}
+
+spec fn are_apart(frames: [Frame]) -> Bool {
+  every index in 1..frames.size { frames[index - 1].end <= frames[index].offset }
 }
 
 spec fn are_siblings(a: Frame, b: Frame) -> Bool { a.id == b.id and a.count == b.count }

@@ -16,7 +16,7 @@ pub type Ending {
 // Keeps at least `size` bytes, or else the whole log. Leaves out a block that can't be unpacked.
 pub fn read(frames: [Frame], size: Size) -> Ending {
   claim result.faults.is_empty() == all_unpack(frames)
-  claim (result.faults.size < frames.size) == any_unpacks(frames)
+  claim (result.faults.size != frames.size) == any_unpacks(frames)
   claim is_end_of(log_of(frames), result.text, size)
 
   var ending = Ending {}

@@ -1,27 +1,24 @@
 // The lemmas that show what an archive holds after an add.
 part of additions
 
-// If the last frame gives way to others, so does its text to theirs.
-proof fn log_after_repacking(before: [Frame], after: [Frame], pieces: [[u8]]) {
-  require before.size > 0, after.size == before.size - 1 + pieces.size
-  require every at in 0..before.size - 1 { after[at].block == before[at].block }
-  require every at in 0..pieces.size {
-    endings.text_of(after[before.size - 1 + at].block) == pieces[at]
+// If the frames after those that are kept give way to others, so does their text to the others'.
+proof fn log_after_repacking(before: [Frame], after: [Frame], kept: Int, pieces: [[u8]]) {
+  require 0 <= kept <= before.size, after.size == kept + pieces.size
+  require every at in 0..kept { after[at].block == before[at].block }
+  require every at in 0..pieces.size { endings.text_of(after[kept + at].block) == pieces[at] }
+
+  claim endings.log_of(after) == endings.log_of(before[..kept]) + pieces.flat_map(piece => piece)
+  claim if kept == before.size - 1 {
+    endings.log_of(before) == endings.log_of(before[..kept]) + endings.text_of(before[kept].block)
   }
 
-  claim endings.log_of(after)
-    == endings.log_of(before[..before.size - 1]) + pieces.flat_map(piece => piece)
-  claim endings.log_of(before)
-    == endings.log_of(before[..before.size - 1]) + endings.text_of(before[before.size - 1].block)
-
-  last = before.size - 1
-  prove every count in 0..=last {
+  prove every count in 0..=kept {
     endings.log_of(after[..count]) == endings.log_of(before[..count])
   }
 
   prove every count in 0..=pieces.size {
-    endings.log_of(after[..last + count])
-      == endings.log_of(before[..last]) + pieces[..count].flat_map(piece => piece)
+    endings.log_of(after[..kept + count])
+      == endings.log_of(before[..kept]) + pieces[..count].flat_map(piece => piece)
   }
 }
 
