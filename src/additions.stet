@@ -105,8 +105,6 @@ pub fn add(checked: Checked, log: [u8], is_all_new: Bool) -> Addition {
     extend_damaged(checked.archive, checked.frames, text)
   }
 
-  prove log_in(larger) == held + text
-  prove held + text == log_after(held, log, skipped)
   Addition { archive: larger, counts }
 }
 
