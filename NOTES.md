@@ -45,7 +45,7 @@
 - `add` refuses in this order: a LOG that can't be read or begins like an archive, which means with `CEL1` or `CEL2` (exit 2), a missing ARCHIVE (2), a damaged one (1), and a LOG that starts too early (2). With `--salvage`, a damaged one is only refused there if no block can be salvaged.
 - `add --salvage` takes a damaged archive's log to be what `unpack --salvage` gives, for what's new, the LF and the hour rule. It lists the damage on standard error as `unpack --salvage` does, even if nothing is new or LOG is too early. It exits with 0 if the lines are saved or nothing is new, unless it can't print its summary.
 - `add --salvage` keeps the damaged bytes as they are, so `unpack` still reports them. It packs the last block again if that ends the file or ends in half a line, so that later damage can't join the halves of two lines. Each further block is joined on as an archive of its own.
-- If the new lines wouldn't be found after the damage, `add --salvage` saves nothing and exits with 1 (rule 11). That takes a forged file, or one that joins two copies of the same damaged archive.
+- If the new lines wouldn't be found after the damage, `add --salvage` saves nothing and exits with 1 (rule 11). The only known cases are a forged file, and one that joins two copies of the same damaged archive.
 - An undamaged archive that this version packed is no larger after any adds than its whole log packed at once. A joined or older one keeps all its blocks but the last as they are, and becomes one archive once something is added.
 - Adding a day to thirty years takes under a fifth of the processor time of packing them, even when LOG holds them all.
 - If the archive changes while `add` runs, as by another `add`, it saves nothing and exits with 2.
