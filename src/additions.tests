@@ -269,14 +269,16 @@ fn Mishap.strike(self, archive: [u8]) -> List<u8> {
   struck
 }
 
+type BlockCount = Int where 1 <= it <= 5
 type HardNights = List<(Mishap, Night)> where it.size <= 6
 
 test "whatever befalls the card, salvage gives what it gave and then what's new, night after night" (
   lines: List<generated.Line>,
+  block_count: BlockCount,
   nights: HardNights,
 ) {
   text = generated.log_text(lines)
-  var archive = archive_of(["a\n", "b\n", "c\n", "d\n", "e\n"]), written = 0
+  var archive = archive_of(["a\n", "b\n", "c\n", "d\n", "e\n"][..block_count]), written = 0
   for (mishap, night) in nights {
     archive = mishap.strike(archive)
     written += night.written
