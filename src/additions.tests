@@ -278,7 +278,8 @@ test "whatever befalls the card, salvage gives what it gave and then what's new,
   nights: HardNights,
 ) {
   text = generated.log_text(lines)
-  var archive = archive_of(["a\n", "b\n", "c\n", "d\n", "e\n"][..block_count]), written = 0
+  texts = ["a\n", "b\n", "c\n", "d\n", "9999-01-01T00:00:00 e\n"]
+  var archive = archive_of(texts[..block_count]), written = 0
   for (mishap, night) in nights {
     archive = mishap.strike(archive)
     written += night.written
