@@ -16,7 +16,7 @@
     celog sample 10960 | tail -n +101 > new
     (sleep 2; cat new > home.log) & celog pack home.log home.cel
 
-- Right: the log as it was when it was opened, as NOTES.md says, or a refusal. It does refuse if the file is left shorter.
+- Right: the log as it was when it was opened, as NOTES.md says, or a refusal. It does refuse if the file is emptied.
 - Seen: success, with a count of one line that has no time. The archive is the start of the old file and the rest of the new one. It lacks 104 of the old lines, and has `2032-05-06T19:29:49 kitcdetected`, which neither file had (rule 1). The place varies with timing.
 
 **2. After damage, a half-written line can make `add --salvage` store the whole log a second time, with exit code 0.** Here the logger keeps growing one file, and one night's run caught it three bytes into a line, at `202`:
