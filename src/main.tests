@@ -638,3 +638,36 @@ test "of three adds at once to a damaged archive, each that succeeds keeps its l
     }
   })
 }
+
+// Some 30 KB of a log, which takes several reads. Its lines aren't all as long.
+fn minutes(first: Size, end: Size) -> List<u8> {
+  lines = List.filled_by(end - first, index => {
+    minute = first + index
+    "2027-01-09T{(minute / 60).zero_pad(2)}:{(minute % 60).zero_pad(2)}:00 meter {minute}\n"
+  })
+
+  lines.join("").into_bytes()
+}
+
+const log_changed = "that log changed while it was being read, so nothing was saved"
+
+test "a logger that drops its oldest lines during pack doesn't get two lines spliced"
+    with scenarios {
+  with_tool(() => {
+    (before, after) = (minutes(0, 1000), minutes(100, 1200))
+    write_file("home.log", before)
+    (ended, _) = sim.pause_at_file_operation(
+      each(1..=40),
+      1m,
+      () => run_command("pack home.log home.cel"),
+      _ => write_file("home.log", after),
+    )
+
+    if ended.exit_code == 0 {
+      stored = run_command("unpack home.cel").stdout
+      expect stored.bytes == before or after.starts_with(stored)
+    } else {
+      expect ended == failure(2, log_changed) and read_file_bytes("home.cel") is none
+    }
+  })
+}
