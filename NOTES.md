@@ -16,13 +16,14 @@
 10. Adding never hides damage.
 11. After `add --salvage` succeeds, `unpack --salvage` gives all that it gave before, in the same order, and then the new lines.
 12. On an undamaged archive, `--salvage` makes no difference to `add`.
+13. If my log is rewritten once while it's read, I never get a mix of the two versions.
 
 ## Other rules
 - A time is `YYYY-MM-DD`, a `T` or a space, and `HH:MM:SS`, and may go on with up to nine decimal places and a `Z` or an offset. A line that starts any other way, even with a leap second, is kept as text, and `pack` says how many there were.
 - An offset needs its colon, as in `+01:00`. So the comma in `17:04:05,250+0100` starts no fraction, and `pack` gives no warning.
 - A line ends with LF. A lone CR doesn't end one.
 - The value is the last word of a line. Words are parted by a space, a tab, a comma, a semicolon or `=`. So in `meter 231 W` each reading is a device of its own, and over 256 such readings can keep a rarer device from being searched.
-- `pack` and `add` take a log file as it was when it was opened. Lines that are added meanwhile aren't in the archive.
+- `pack` and `add` take a log file as it was when it was opened. Lines that are added meanwhile aren't in the archive. A log that's touched during the first of its two reads, and hasn't grown, is refused as changed even if its bytes are the same.
 - Delays and habits follow the clock as it's written, and ignore its offset.
 - Times are predicted to the minute, second, tenth, hundredth or millisecond, starting with the coarsest that nine in ten of a block's times fit. Finer digits are stored as they are. If any times have them, the block is also packed to suit those, and the smallest is kept.
 - A block learns nothing from the ones before it, so that damage costs only one block. Where a block is too short for a rule, that rule's events are surprises, at about 20 bits.
@@ -42,7 +43,7 @@
 - If `add` skips nothing, and the archive's last line has no LF, it puts one before the new lines. If nothing is new, as in an empty LOG, the file is left untouched.
 - If `add` skips nothing, it refuses a LOG whose first time is over an hour before the archive's last, unless it has `--all`. Those are the first and last lines that have times, as written, to the last digit and without their offsets. If either log has no time, it goes ahead.
 - `add` counts LOG's lines. One that's partly new counts as added, even if only its LF is new, and is judged whole for whether it has a time.
-- `add` refuses in this order: a LOG that can't be read or begins like an archive, which means with `CEL1` or `CEL2` (exit 2), a missing ARCHIVE (2), a damaged one (1), and a LOG that starts too early (2). With `--salvage`, a damaged one is only refused there if no block can be salvaged.
+- `add` refuses in this order: a LOG that can't be read, changes or begins like an archive, which means with `CEL1` or `CEL2` (exit 2), a missing ARCHIVE (2), a damaged one (1), and a LOG that starts too early (2). With `--salvage`, a damaged one is only refused there if no block can be salvaged.
 - `add --salvage` takes a damaged archive's log to be what `unpack --salvage` gives, for what's new, the LF and the hour rule. It lists the damage on standard error as `unpack --salvage` does, even if nothing is new or LOG is too early. It exits with 0 if the lines are saved or nothing is new, unless it can't print its summary.
 - `add --salvage` keeps the damaged bytes as they are, so `unpack` still reports them. It packs the last block again if that ends the file or ends in half a line, so that later damage can't join the halves of two lines. Each further block is joined on as an archive of its own.
 - If the new lines wouldn't be found after the damage, `add --salvage` saves nothing and exits with 1 (rule 11). The only known cases are a forged file, and one that joins two copies of the same damaged archive.

@@ -5,7 +5,8 @@ import file_changes
 import file_details
 import io
 import parallel
-import system
+import tasks
+import xxh { Xxh64 }
 import ./additions { CannotAmend, StartsEarlier }
 import ./archives { Fault, Faults, Frame, Scan, refuse }
 import ./blocks
@@ -78,6 +79,60 @@ ExplainOptions is cli.Cli
 
 data ArchiveExists {}
 data LogIsArchive {}
+data LogChanged {}
+
+// Gives `read` the log as it was when it was opened, or else fails. `read` has to read it all, and
+// return the hash of what it read.
+//
+// Nothing stops a logger from rewriting its file, and a size and a time don't tell that from
+// growth. So a file is read twice, and has to be the same both times.
+fn read_log<T: Owned>(path: Path?, read: fn(take io.Reader) -> (T, u64) fails io.Error) -> T {
+  {
+    (reader, first_hash) = open_log(path)
+    (contents, hash) = read(reader)
+    if first_hash is some(first) and first != hash { fail LogChanged {} }
+    contents
+  } catch io.Error { reason: :busy, .. } {
+    fail LogChanged {}  // The file became shorter.
+  }
+}
+
+// A few lines, which are enough to show that a log's end has moved.
+const tail_size = 256
+
+// Returns a reader of the log. Unless it's a stream, it's read once first, for its hash.
+fn open_log(path: Path?) -> (io.Reader, u64?) {
+  file = if path is some(named) {
+    io.open(named)
+  } else {
+    io.open_stdin() else return (io.stdin(), none)
+  }
+
+  opened = file.stat()
+
+  // A file in /proc is a stream too, whose size is given as 0.
+  if opened.kind is not :file or opened.size == 0 { return (file.into_reader(), none) }
+
+  tail_start = max(opened.size - tail_size, 0)
+  tail = file.read_exact(tail_start, opened.size - tail_start)
+  var hash = Xxh64(), size: Size = 0
+  file.read_with(max_bytes: opened.size, f: chunk => {
+    hash.add(chunk)
+    size += chunk.size
+  })
+
+  // If a rewrite kept ahead of this read, the second one would agree with it.
+  if file.stat() != opened {
+    _ = tasks.sleep(100ms)  // An append sets the file's time a moment before its size.
+    has_grown = size == opened.size
+      and size < file.size()
+      and tail is some(bytes)
+      and file.read_exact(tail_start, bytes.size) == bytes
+    if not has_grown { fail LogChanged {} }
+  }
+
+  (file.into_reader(max_bytes: size), hash.digest())
+}
 
 data Total {
   blocks: List<List<u8>> = [],
@@ -101,16 +156,7 @@ fn Total.add(edit self, packed: blocks.Packed, offset: Size) {
 fn pack(log: Path?, archive_path: Path) {
   if io.exists(archive_path) { fail ArchiveExists {} }
 
-  var (total, input) = cores.fold_stream(
-    io.reader_or_stdin(log),
-    (edit reader) => read_block(edit reader),
-    :in_order,
-    Total {},
-    (take piece) => (blocks.pack(piece.text), piece.offset),
-    (edit sum, take next) => sum.add(next.0, next.1),
-  )
-
-  if total.text_size != input.position() { panic("the end of the log wasn't packed") }
+  var total = read_log(log, (take reader) => pack_blocks(reader))
   if total.blocks.is_empty() { total.add(blocks.pack([]), 0) }
   archive = archives.join(total.blocks)
   io.save_new(archive_path, archive)
@@ -118,6 +164,25 @@ fn pack(log: Path?, archive_path: Path) {
   sizes = "{total.text_size.with_commas()} bytes packed into {archive.size.with_commas()}"
   io.write_stdout("{total.lines.with_commas()} lines, {sizes}\n")
   print_untimed(total.untimed_lines)
+}
+
+// Returns the log's blocks, and its hash.
+fn pack_blocks(take log: io.Reader) -> (Total, u64) {
+  (total, (input, hash)) = cores.fold_stream(
+    (log, Xxh64()),
+    (edit source) => {
+      piece = try read_block(edit source.0)
+      source.1.add(piece.text)
+      piece
+    },
+    :in_order,
+    Total {},
+    (take piece) => (blocks.pack(piece.text), piece.offset),
+    (edit sum, take next) => sum.add(next.0, next.1),
+  )
+
+  if total.text_size != input.position() { panic("the end of the log wasn't packed") }
+  (total, hash.digest())
 }
 
 fn print_untimed(lines: Size) {
@@ -136,12 +201,9 @@ fn read_block(edit reader: io.Reader) -> Piece? {
 
   // Each piece starts where the last one ended, and there's another until the log's last byte.
   // A piece is full and ends with a whole line, unless the log ends there.
-  claim every log: List<u8> {
-    start = (old reader).position()
-    if succeeds
-        and io.holds(reader.name, log)
-        and reader.end == system.no_limit
-        and start <= log.size {
+  claim every file: List<u8> {
+    (log, start) = (file[..min(file.size, reader.end)], (old reader).position())
+    if succeeds and io.holds(reader.name, file) and start <= log.size {
       start <= reader.position() <= log.size and match result {
         some(Piece { offset, text }) => offset == start
           and text.size > 0
@@ -195,7 +257,12 @@ fn add_log(log_path: Path?, archive_path: Path, is_all_new: Bool, salvage: Bool)
     }
   }
 
-  log = io.reader_or_stdin(log_path).read_all()
+  log = read_log(log_path, (take reader) => {
+    text = reader.read_all()
+    hash = xxh.xxh64(text)
+    (text, hash)
+  })
+
   if archives.begins_like_one(log) { fail LogIsArchive {} }
 
   seen = file_changes.snapshot(archive_path)
@@ -359,6 +426,8 @@ fn main() -> u8 {
       }
       ArchiveExists(_) => io.report(2, "celog: that archive already exists, and is never replaced")
       LogIsArchive(_) => io.report(2, "celog: that log begins like an archive, so it isn't added")
+      LogChanged(_) =>
+        io.report(2, "celog: that log changed while it was being read, so nothing was saved")
       StartsEarlier(_) => io.report(
         2,
         "celog: that log starts earlier than the archive ends, so it may be the wrong one",

@@ -726,7 +726,7 @@ test "whenever a log changes, it's stored as it was opened, or refused unless it
       if operation == 40 { expect changed is none }  // So no operation was left out.
       if ended.exit_code != 0 {
         expect ended == failure(2, log_changed) and read_file_bytes("home.cel") == archive
-        expect not after.starts_with(before)
+        expect after == before or not after.starts_with(before)
         continue
       }
 
