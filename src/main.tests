@@ -741,3 +741,49 @@ test "whenever a log changes, it's stored as it was opened, or refused unless it
     }
   })
 }
+
+const heading = "time device value\n"
+
+test "a script that's run twice doesn't store yesterday again after today's heading"
+    with scenarios {
+  with_tool(() => {
+    write_file(
+      "yesterday.log",
+      heading + "2027-01-09T08:00:00 door open\n2027-01-09T22:00:00 door closed\n",
+    )
+    write_file("today.log", heading)
+    for name in ["yesterday.log", "today.log"] {
+      expect run_command("add {name} log.cel").exit_code == 0
+    }
+
+    before = all_files()
+    expect run_command("add yesterday.log log.cel") == failure(2, starts_earlier)
+    expect run_command("add today.log log.cel") == added(0, 1) and all_files() == before
+  })
+}
+
+test "a heading or half a line is skipped, and the hour rule still applies" with scenarios {
+  with_tool(() => {
+    yesterday =
+      heading + "2027-01-08T08:00:00 front_door open\n2027-01-08T22:00:00 front_door closed\n"
+    (porch, hall) = ("2027-01-08T21:00:00 porch_light on\n", "2027-01-08T20:00:00 hall_light on\n")
+    expect run_command("pack - home.cel", input: yesterday + heading).exit_code == 0
+    var before = all_files()
+    expect run_command("add - home.cel", input: yesterday) == failure(2, starts_earlier)
+    expect all_files() == before
+
+    untimed = "lines with no time like 2027-01-08T17:04:05, kept as they are: 1\n"
+    expect run_command("add - home.cel", input: heading + porch + "202")
+      == CommandResult { stdout: added(2, 1).stdout + untimed }
+
+    before = all_files()
+    expect run_command("add - home.cel --salvage", input: "2027-01-08T19:59:59 hall_light on\n")
+      == failure(2, starts_earlier)
+    expect all_files() == before
+    expect run_command("add - home.cel", input: hall) == added(1, 0)
+
+    whole = yesterday + heading + porch + hall + "1970-01-01T00:00:03 logger started\n"
+    expect run_command("add - home.cel", input: whole) == added(1, 6)
+    expect run_command("unpack home.cel") == CommandResult { stdout: whole }
+  })
+}
