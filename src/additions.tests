@@ -306,3 +306,36 @@ test "whatever befalls the card, salvage gives what it gave and then what's new,
     expect again.faults.size == faults and add(again, log, is_all_new: false).archive is none
   }
 }
+
+type Day = Int where 1 <= it <= 9
+type DayCount = Int where 0 <= it <= 9
+
+// Each day's event is different, and comes a day after the last.
+fn days_of_log(first: Size, count: Size) -> Text {
+  List.filled_by(count, day => "2027-01-{(first + day).zero_pad(2)}T06:00:00 heating on\n").join("")
+}
+
+table Heading | text: Str {
+  no_heading  | ""
+  blank       | "\n"
+  columns     | "time device value\n"
+  two_lines   | "# home\n2027 time device value\n"
+}
+
+test "whatever a night's run caught of the next log, an old log's events aren't stored again" (
+  heading: Heading,
+  first: Day,
+  count: DayCount,
+  is_damaged: Bool,
+) {
+  blocks = [heading.text + days_of_log(1, 4), days_of_log(5, 3), days_of_log(8, 3)]
+  (next, old_log) = (heading.text + days_of_log(11, 1), heading.text + days_of_log(first, count))
+  for caught in 0..=next.size {
+    var archive = archive_of([blocks[0], blocks[1], blocks[2] + next[..caught]])
+    if is_damaged { archive = with_flipped_block(archive, 1) }
+    checked = check(archive, old_log.size, salvage: true)
+    addition = add(checked, old_log, is_all_new: false) catch StartsEarlier(_) { continue }
+    times = nanos_in(salvaged(addition.archive else archive))
+    expect every at in 1..times.size { times[at - 1] < times[at] }
+  }
+}
