@@ -41,7 +41,7 @@
 - From a damaged file, `--salvage` gives each archive's blocks in order and once each, where the first of them was found, even if that archive was joined twice on purpose. An archive of one block, or from the first version, is given wherever it's found.
 - `add` skips the longest start of LOG that equals the end of the archive's log, byte for byte, where that end begins at the start of a line. It adds the rest. With `--all` it skips nothing.
 - If `add` skips nothing, and the archive's last line has no LF, it puts one before the new lines. If nothing is new, as in an empty LOG, the file is left untouched.
-- If `add` skips nothing, it refuses a LOG whose first time is over an hour before the archive's last, unless it has `--all`. Those are the first and last lines that have times, as written, to the last digit and without their offsets. If either log has no time, it goes ahead.
+- If the bytes that `add` skips, taken alone, hold no line with a time, it refuses a LOG whose first time is over an hour before the archive's last, unless it has `--all`. Those are the first and last lines that have times, as written, to the last digit and without their offsets. If either log has no time, it goes ahead.
 - `add` counts LOG's lines. One that's partly new counts as added, even if only its LF is new, and is judged whole for whether it has a time.
 - `add` refuses in this order: a LOG that can't be read, changes or begins like an archive, which means with `CEL1` or `CEL2` (exit 2), a missing ARCHIVE (2), a damaged one (1), and a LOG that starts too early (2). With `--salvage`, a damaged one is only refused there if no block can be salvaged.
 - `add --salvage` takes a damaged archive's log to be what `unpack --salvage` gives, for what's new, the LF and the hour rule. It lists the damage on standard error as `unpack --salvage` does, even if nothing is new or LOG is too early. It exits with 0 if the lines are saved or nothing is new, unless it can't print its summary.

@@ -72,8 +72,12 @@ pub fn add(checked: Checked, log: [u8], is_all_new: Bool) -> Addition {
   proved require checked.is_valid(log.size)
   spec held = log_in(checked.archive)
 
-  // Only a log with nothing to skip can be too early.
-  claim if fails StartsEarlier(_) { not is_all_new and overlaps.is_longest(held, log, 0) }
+  // A log can only be too early if what's skipped has no time, and then it's never let in.
+  claim if fails StartsEarlier(_) { not is_all_new and skips_no_time(held, log) }
+  claim if succeeds and result.archive is not none and not is_all_new and skips_no_time(held, log) {
+    not starts_earlier(log, checked.ending)
+  }
+
   claim if fails CannotAmend(_) { not is_undamaged(checked.archive) }
 
   claim if succeeds { is_addition(result.archive, held, log, is_all_new) }
@@ -95,7 +99,10 @@ pub fn add(checked: Checked, log: [u8], is_all_new: Bool) -> Addition {
   proof if not is_all_new { the_end_is_enough(held, ending.text, log, skipped) }
   counts = count_lines(log, skipped)
   if skipped == log.size { return Addition { archive: none, counts } }
-  if skipped == 0 and not is_all_new and starts_earlier(log, ending) { fail StartsEarlier {} }
+
+  // Any log may begin with the same heading or digits, so only a time shows that it's the same one.
+  is_same_log = first_time_in(log[..skipped]) is not none
+  if not is_same_log and not is_all_new and starts_earlier(log, ending) { fail StartsEarlier {} }
 
   gap: Str = if skipped == 0 and is_mid_line(ending.text) { "\n" } else { "" }
   text = concat([gap, log[skipped..]])
@@ -138,6 +145,16 @@ spec fn ends_with_log(held: [u8], log: [u8]) -> Bool {
   log.is_empty() or (held.ends_with(log) and overlaps.starts_line(held, held.size - log.size))
 }
 
+spec fn skips_no_time(held: [u8], log: [u8]) -> Bool {
+  any skipped in 0..=log.size {
+    overlaps.is_longest(held, log, skipped) and has_no_time(log[..skipped])
+  }
+}
+
+spec fn has_no_time(text: [u8]) -> Bool {
+  every line in text.split('\n').remaining() { stamps.parse(line) is none }
+}
+
 fn starts_earlier(log: [u8], ending: Ending) -> Bool {
   first = first_time_in(log) else return false
   last = ending.last_time() else return false
@@ -145,6 +162,8 @@ fn starts_earlier(log: [u8], ending: Ending) -> Bool {
 }
 
 fn first_time_in(log: [u8]) -> Stamp? {
+  claim (result is none) == has_no_time(log)
+
   for line in log.split('\n') {
     if stamps.parse(line) is some((stamp, _)) { return stamp }
   }

@@ -117,12 +117,16 @@ test "a log that starts over an hour before the archive ends is refused" {
   }
 }
 
-test "the times that count are the first and the last, and only if nothing is skipped" {
+test "the times that count are the first and the last, and only if no time is skipped" {
   (early, late) = ("2027-01-08T06:00:00 a\n", "2027-01-09T06:00:00 b\n")
   expect log_after(late + early, "x\n" + early) is not none
   expect log_after(late, "x\n" + late + early) is not none
   expect log_after(early + late, early + late + early) == early + late + early
   expect adding(early + late, early) fails StartsEarlier {}
+
+  // What's skipped is judged alone, so half a time isn't one.
+  expect adding(late + early[..18], early) fails StartsEarlier {}
+  expect log_after(late + early[..19], early) == late + early
 }
 
 // The ticket's rules, on the whole text. Returns none for a log that's refused.
@@ -133,7 +137,7 @@ fn plain_add(held: [u8], log: [u8], is_all_new: Bool) -> (List<u8>, Counts)? {
     if not is_all_new and is_line_start and held.ends_with(log[..size]) { skipped = size }
   }
 
-  if skipped == 0
+  if nanos_in(log[..skipped]).is_empty()
       and not is_all_new
       and nanos_in(log).first() is some(first)
       and nanos_in(held).last() is some(last)
