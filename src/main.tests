@@ -787,3 +787,32 @@ test "a heading or half a line is skipped, and the hour rule still applies" with
     expect run_command("unpack home.cel") == CommandResult { stdout: whole }
   })
 }
+
+fn heating_on(days: [Int]) -> Text {
+  days.map(day => "2027-01-0{day}T06:00:00 heating on\n").join("")
+}
+
+test "a block from yesterday's backup keeps its place, and add finds what's already there"
+    with scenarios {
+  with_tool(() => {
+    backup = archives.join([1, 2, 3, 4, 5].map(day => blocks.pack(heating_on([day])).block))
+    write_file("home.cel", backup)
+    expect run_command("add - home.cel", input: heating_on([6])) == added(1, 0)
+
+    // The patch holds the third block, and an end of each of its neighbors.
+    third = archives.scan(backup).frames[2]
+    (start, end) = (third.offset - 9, third.end + 9)
+    write_file("home.cel", concat([
+      bytes_of("home.cel")[..start],
+      backup[start..end],
+      bytes_of("home.cel")[end..],
+    ]))
+    salvaged = run_command("unpack home.cel --salvage")
+    expect salvaged.stdout == heating_on([1, 3, 5, 6])
+    expect salvaged.exit_code == 1 and salvaged.stderr.lines().size == 2
+    expect run_command("add - home.cel --salvage", input: heating_on([5, 6, 7]))
+      == CommandResult { ..added(1, 2), stderr: salvaged.stderr }
+    expect run_command("unpack home.cel --salvage")
+      == CommandResult { ..salvaged, stdout: heating_on([1, 3, 5, 6, 7]) }
+  })
+}
