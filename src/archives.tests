@@ -189,3 +189,49 @@ test "nothing is amended if there's no frame, or the new blocks wouldn't be foun
   forged = concat([archive_of(["one"]), "CEL2", outer, [1, 1, 11], "CEL2", inner, [1, 1, 0]])
   expect amended(forged, ["one", "two"]) is none
 }
+
+type BlockCount = Int where 1 <= it <= 8
+
+// How the archive was on some night. Until an add, it may have been older or in two parts.
+type Layout = one_archive | first_version | joined_after(BlockCount)
+data Night { layout: Layout, blocks: BlockCount, last_block_size: u8 }
+
+// Each block repeats its index. All but the last are the same on every night.
+fn Night.archive(self) -> List<u8> {
+  var blocks = List.filled_by(@blocks, index => List.filled(400, u8(index)))
+  blocks[@blocks - 1].truncate(100 + Int(@last_block_size))
+  match @layout {
+    :joined_after(count) if count < @blocks => join(blocks[..count]) + join(blocks[count..])
+    :one_archive | :joined_after(_) => join(blocks)
+    :first_version => {
+      var archive = List<u8>()
+      for index, block in blocks {
+        put_frame(edit archive, none, u64(index + 1), u64(@blocks), block)
+      }
+
+      archive
+    }
+  }
+}
+
+// A stretch of that night's file, in sectors of 100 bytes, is written back where it was.
+data Patch { night: Night, sector: u8, sectors: u8 }
+
+test "whichever stretches are from whichever nights, the blocks that are left stay in order" (
+  patches: List<Patch>,
+  is_joined_to_others: Bool,
+) {
+  var archive = Night { layout: :one_archive, blocks: 8, last_block_size: 255 }.archive()
+  other = if is_joined_to_others { archive_of(["one", "two"]) } else { [] }
+  for patch in patches {
+    backup = patch.night.archive()
+    start = backup.size / 100 * patch.sector / 256 * 100
+    stretch = backup[start..].first_items(Int(patch.sectors % 16) * 100)
+    archive[start..start + stretch.size].copy_from(stretch)
+
+    file = concat([archive, other])
+    found = scan(file)
+    expect found.in_log_order() == found.frames
+    expect every at in 1..found.frames.size { found.frames[at - 1].block < found.frames[at].block }
+  }
+}
