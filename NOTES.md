@@ -38,7 +38,7 @@
 - Archives don't come from strangers, so there's no limit on a line's length, or on memory.
 - `--salvage` doesn't read around a bad sector. If the card can't read part of an archive, `unpack` exits with 2 and gives nothing.
 - Without `--salvage`, an archive that fails a checksum gives no output at all. With it, the exit code is still 1.
-- From a damaged file, `--salvage` gives each archive's blocks in order and once each, where the first of them was found, even if that archive was joined twice on purpose. An archive of one block, or from the first version, is given wherever it's found.
+- From a damaged file, `--salvage` gives each archive's blocks in order and once each, where the first of them was found, even if that archive was joined twice on purpose. An archive of one block, or from the first version, is given wherever it's found, but after any archive that it interrupts. README.md has the exception for a patch. That needs the patch's own archive to be in order wherever it's found, with no more blocks between two of its own than it lacks there.
 - `add` skips the longest start of LOG that equals the end of the archive's log, byte for byte, where that end begins at the start of a line. It adds the rest. With `--all` it skips nothing.
 - If `add` skips nothing, and the archive's last line has no LF, it puts one before the new lines. If nothing is new, as in an empty LOG, the file is left untouched.
 - If the bytes that `add` skips, taken alone, hold no line with a time, it refuses a LOG whose first time is over an hour before the archive's last, unless it has `--all`. Those are the first and last lines that have times, as written, to the last digit and without their offsets. If either log has no time, it goes ahead.

@@ -13,7 +13,7 @@
 //
 // The first version's frames start with "CEL1", and have no id. Only `amend` writes one, in place
 // of another. It leaves a frame's id as it was, too, since nothing checks an id against the blocks.
-part proofs/archives
+part orders, proofs/archives
 
 import crc
 import leb128
@@ -280,44 +280,6 @@ pub fn scan(archive: [u8]) -> Scan {
 
   proof if faults.is_empty() { order_leaves_none_out(frames) }
   Scan { frames, faults }
-}
-
-// Returns the frames to unpack. In a damaged file, an archive's blocks may be repeated or out of
-// place, so they're gathered where the first was found, in order, and once each.
-pub fn Scan.in_log_order(self) -> List<Frame> {
-  claim terminates
-  claim if @faults.is_empty() { result == @frames }
-
-  // Nothing is added, and a frame is only left out if a copy of it is kept.
-  claim every frame in result { @frames.has(frame) }
-  claim every frame in @frames {
-    any kept in result { kept.number == frame.number and kept.block == frame.block }
-  }
-
-  if @faults.is_empty() { return @frames }
-  var starts = Map<(u32, u64), Size>(), placed = List<(Size, Frame)>()
-  for index, frame in @frames {
-    invariant placed.size == index and every at in 0..index { placed[at].1 == @frames[at] }
-
-    // A frame stays where it is if it's a whole archive, or doesn't say which one it's from.
-    start = if frame.count > 1 and frame.id is some(id) {
-      starts.get_or_insert((id, frame.count), frame.offset)
-    } else {
-      frame.offset
-    }
-
-    placed.push((start, frame))
-  }
-
-  placed.sort_by(((start, frame)) => (start, frame.number))
-  placed.dedup_by(((start, frame)) => (start, frame.number, frame.block))
-  prove every frame in @frames {
-    any each in placed {
-      each.1.number == frame.number and each.1.block == frame.block
-    }
-  }
-
-  placed.map(((_, frame)) => frame)
 }
 
 fn Frame.may_follow(self, previous: read Frame?) -> Bool {

@@ -193,14 +193,14 @@ test "nothing is amended if there's no frame, or the new blocks wouldn't be foun
 type BlockCount = Int where 1 <= it <= 8
 
 // How the archive was on some night. Until an add, it may have been older or in two parts.
-type Layout = one_archive | first_version | joined_after(BlockCount)
-data Night { layout: Layout, blocks: BlockCount, last_block_size: u8 }
+type Shape = one_archive | first_version | joined_after(BlockCount)
+data Night { shape: Shape, blocks: BlockCount, last_block_size: u8 }
 
 // Each block repeats its index. All but the last are the same on every night.
 fn Night.archive(self) -> List<u8> {
   var blocks = List.filled_by(@blocks, index => List.filled(400, u8(index)))
   blocks[@blocks - 1].truncate(100 + Int(@last_block_size))
-  match @layout {
+  match @shape {
     :joined_after(count) if count < @blocks => join(blocks[..count]) + join(blocks[count..])
     :one_archive | :joined_after(_) => join(blocks)
     :first_version => {
@@ -221,7 +221,7 @@ test "whichever stretches are from whichever nights, the blocks that are left st
   patches: List<Patch>,
   is_joined_to_others: Bool,
 ) {
-  var archive = Night { layout: :one_archive, blocks: 8, last_block_size: 255 }.archive()
+  var archive = Night { shape: :one_archive, blocks: 8, last_block_size: 255 }.archive()
   other = if is_joined_to_others { archive_of(["one", "two"]) } else { [] }
   for patch in patches {
     backup = patch.night.archive()
@@ -234,4 +234,27 @@ test "whichever stretches are from whichever nights, the blocks that are left st
     expect found.in_log_order() == found.frames
     expect every at in 1..found.frames.size { found.frames[at - 1].block < found.frames[at].block }
   }
+}
+
+// A letter is an archive of nine blocks, and a digit is a block's number.
+table Mix           | found: Str          | given: Str {
+  patch             | "a1 b3 a5"          | "a1 b3 a5"
+  patch_at_start    | "b1 a2 b3 a4"       | "b1 a2 b3 a4"
+  patch_and_move    | "a8 a1 b3 a6 a5"    | "a1 b3 a5 a6 a8"
+  patch_twice_over  | "a1 b3 a5 a1 b3 a5" | "a1 b3 a5"
+  no_room           | "a1 b2 b3 a3"       | "a1 a3 b2 b3"
+  nothing_missing   | "a1 b2 a3 a2"       | "a1 a2 a3 b2"
+  stray_from_next   | "a1 b2 a3 b1 b2 b3" | "a1 a3 b1 b2 b3"
+  gaps_out_of_order | "a5 b1 a7 a1 b4 a3" | "a1 a3 a5 b1 a7 b4"
+}
+
+test "a block is only left among another archive's if it could be a patch" {
+  mix = each(Mix.all)
+  file = mix.found.words().list().flat_map(name => {
+    archive = join(List.filled_by(9, index => "{name[..1]}{index + 1}".into_bytes()))
+    frame = scan(archive).frames[Int(name[1] - '1')]
+    copy archive[frame.offset..frame.end]
+  })
+
+  expect scan(file).in_log_order().map(frame => frame.block.utf8_lossy()).join(" ") == mix.given
 }

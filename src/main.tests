@@ -276,6 +276,27 @@ fn Remnant.bytes(self) -> List<u8> {
   copy archive[frame.offset..frame.end - 5 * Int(@is_torn)]
 }
 
+// Whether one log's blocks are in order, and some lie just where the other's are missing.
+fn may_be_patched(whole: [Remnant]) -> Bool {
+  var found = List<Remnant>()
+  for each in whole { found.push_unique(each) }
+  any start in 0..found.size {
+    any end in start + 2..found.size {
+      (before, after) = (found[start], found[end])
+      (own, others) = (
+        found.filter(each => each.is_second_log == before.is_second_log).map(each => each.index),
+        found.filter(each => each.is_second_log != before.is_second_log).map(each => each.index),
+      )
+
+      after.is_second_log == before.is_second_log
+        and end - start <= after.index - before.index
+        and not own.any(index => before.index < index < after.index)
+        and found[start..end].any(each => each.is_second_log != before.is_second_log)
+        and others.is_sorted()
+    }
+  }
+}
+
 test "however blocks are lost, repeated or moved, salvage gives each once, and in its log's order" (
   remnants: Remnants,
 ) with scenarios {
@@ -288,7 +309,12 @@ test "however blocks are lost, repeated or moved, salvage gives each once, and i
       whole.sorted_by(each => (each.is_second_log != whole[0].is_second_log, each.index))
     expected.dedup()
     salvaged = run_command("unpack bad.cel --salvage")
-    expect salvaged.stdout == expected.map(each => each.line()).join("") and salvaged.exit_code == 1
+    var given = salvaged.stdout.lines().map(line => "{line}\n")
+
+    // A block that could be a patch may come among the other log's, but each log keeps its order.
+    if may_be_patched(whole) { given.sort_by(line => line[0] != whole[0].line()[0]) }
+    expect given.join("") == expected.map(each => each.line()).join("") and salvaged.exit_code == 1
+    expect salvaged.stdout.size == given.join("").size
   })
 }
 
