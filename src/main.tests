@@ -842,3 +842,24 @@ test "a block from yesterday's backup keeps its place, and add finds what's alre
       == CommandResult { ..salvaged, stdout: heating_on([1, 3, 5, 6, 7]) }
   })
 }
+
+test "a backup's half-written last line doesn't run on into a later block" with scenarios {
+  with_tool(() => {
+    texts = [1, 2, 3, 4].map(day => heating_on([day]))
+    home = archives.join(texts.map(text => blocks.pack(text).block))
+    frames = archives.scan(home).frames
+    (count, caught) = (each(1..=3), texts[0].size - each(0, 1, 2, 20))
+    last = texts[count - 1][..caught]
+    backup = archives.join((texts[..count - 1] + [last]).map(text => blocks.pack(text).block))
+
+    // The patch holds the backup's last block.
+    start = frames[count - 1].offset
+    write_file("home.cel", concat([home[..start], backup[start..], home[frames[count - 1].end..]]))
+    expected = texts[..count - 1].join("") + last.trim_suffix("\n") + "\n" + texts[count..].join("")
+    salvaged = run_command("unpack home.cel --salvage")
+    expect salvaged.stdout == expected and salvaged.exit_code == 1
+    expect run_command("add - home.cel --salvage", input: heating_on([4, 5])).stdout
+      == added(1, 1).stdout
+    expect run_command("unpack home.cel --salvage").stdout == expected + heating_on([5])
+  })
+}
