@@ -5,6 +5,7 @@ import parallel
 import ./archives { Fault, Faults, Frame, Scan, refuse }
 import ./blocks
 import ./endings { Ending }
+import ./logs { is_mid_line }
 import ./overlaps
 import ./stamps { Stamp }
 
@@ -180,8 +181,6 @@ fn count_lines(log: [u8], skipped: Size) -> Counts {
     added_without_time: added.count(line => stamps.parse(line) is none),
   }
 }
-
-fn is_mid_line(text: [u8]) -> Bool { text.last() is some(byte) and byte != '\n' }
 
 // Returns one archive of the frames' log and then the text. Only the last block is packed again.
 // Since `pack` cuts a log from its start, and each block learns alone, an archive that it made

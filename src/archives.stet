@@ -17,9 +17,9 @@ part orders, proofs/archives
 
 import crc
 import leb128
+import ./blocks
 import ./checksums { Checksums }
-
-must not panic
+import ./logs
 
 const magic = "CEL2"
 const first_magic = "CEL1"
@@ -48,6 +48,7 @@ pub data Frame { offset: Size, end: Size, id: u32?, number: u64, count: u64, blo
 
 pub fn join(blocks: [List<u8>]) -> List<u8> {
   require blocks.size > 0
+  claim never panics
   claim is_archive_of(result, blocks)
 
   var id = u32(0)
@@ -86,6 +87,7 @@ fn put_frame(edit archive: List<u8>, id: u32?, number: u64, count: u64, block: [
 // damage left as it is. Returns none if it wouldn't then be read that way.
 pub fn amend(archive: [u8], blocks: [List<u8>]) -> List<u8>? {
   require blocks.size > 0
+  claim never panics
   claim if result is some(amended) { is_amended(scan(archive), scan(amended), blocks) }
 
   found = scan(archive)
@@ -190,6 +192,7 @@ pub fn begins_like_one(bytes: [u8]) -> Bool {
 pub data Scan { frames: List<Frame>, faults: List<Fault> }
 
 pub fn scan(archive: [u8]) -> Scan {
+  claim never panics
   claim terminates
 
   // With no faults, every byte is in a frame.

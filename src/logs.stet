@@ -179,6 +179,8 @@ fn renumber_by_frequency(edit lines: [Line], kinds: [List<u8>]) -> List<List<u8>
   order.map(kind => kinds[kind])
 }
 
+pub fn is_mid_line(text: [u8]) -> Bool { text.last() is some(byte) and byte != '\n' }
+
 pub fn Log.untimed_lines(self) -> Size {
   @wording.spellings.count(spelling => @wording.styles[spelling.style] is none)
 }
