@@ -863,3 +863,23 @@ test "a backup's half-written last line doesn't run on into a later block" with 
     expect run_command("unpack home.cel --salvage").stdout == expected + heating_on([5])
   })
 }
+
+test "damage that spreads to the next block is reported as more bytes skipped" with scenarios {
+  with_tool(() => {
+    logs = [0, 1, 2, 3].map(
+      day => samples.day_of_log(day) + samples.day_of_log(day + 4) + minutes(0, 99)
+    )
+    var archive = archives.join(logs.map(text => blocks.pack(text).block))
+    spans = archives.scan(archive).frames.map(frame => (frame.offset, frame.end))
+    for (_, end) in spans[1..] {
+      archive[end - 9] ^= 1
+      write_file("bad.cel", archive)
+      start = spans[1].0
+      skipped = "{(end - start) / 1000},{((end - start) % 1000).zero_pad(3)} bytes skipped"
+      for command in ["unpack", "unpack --salvage", "explain", "add -", "add --salvage -"] {
+        expect run_command("{command} bad.cel").stderr
+          == "celog: the block at byte {start} is damaged or missing ({skipped})\n"
+      }
+    }
+  })
+}
