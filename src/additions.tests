@@ -343,3 +343,31 @@ test "whatever a night's run caught of the next log, an old log's events aren't 
     expect every at in 1..times.size { times[at - 1] < times[at] }
   }
 }
+
+// What `unpack --salvage` and `add --salvage` say of the damage.
+fn damage_report(archive: [u8]) -> List<Text> {
+  faults = check(archive, 0, salvage: true).faults catch Faults(refused) { refused.all }
+  faults.map(fault => "{fault}")
+}
+
+type Mishaps = List<Mishap> where it.size <= 4
+
+test "whatever the card has been through, a flipped bit that costs lines changes the report" (
+  block_count: BlockCount,
+  mishaps: Mishaps,
+  is_added_to: Bool,
+  bit: u8,
+) {
+  var archive = archive_of(["a\n", "b\n", "c\n", "d\n", "e\n"][..block_count])
+  for mishap in mishaps { archive = mishap.strike(archive) }
+  if is_added_to and check(archive, 2, salvage: true) returns checked {
+    archive = add(checked, "f\n", is_all_new: true).archive else panic("the line is new")
+  }
+
+  (log, report) = (salvaged(archive), damage_report(archive))
+  for at in 0..archive.size {
+    var worse = copy archive
+    worse[at] ^= u8(1) << (bit % 8)
+    if salvaged(worse) != log { expect damage_report(worse) != report }
+  }
+}
