@@ -1,7 +1,7 @@
 # Notes
 
 ## Open questions
-- **Does the nightly script keep standard error?** `add --salvage` exits with 0 on a damaged archive, so it can only report the damage there (rules 6 and 10). It's taken that someone reads that, or runs `unpack` now and then.
+None.
 
 ## Rules that must always hold
 1. I get my log back byte for byte, with each dot and comma, from new archives and from old ones: every time and every value, in the order that they were written.
@@ -17,6 +17,7 @@
 11. After `add --salvage` succeeds, `unpack --salvage` gives all that it gave before, in the same order, and then the new lines.
 12. On an undamaged archive, `--salvage` makes no difference to `add`.
 13. If my log is rewritten once while it's read, I never get a mix of the two versions.
+14. If another flipped bit costs me more lines, the report of damage changes.
 
 ## Other rules
 - A time is `YYYY-MM-DD`, a `T` or a space, and `HH:MM:SS`, and may go on with up to nine decimal places and a `Z` or an offset. A line that starts any other way, even with a leap second, is kept as text, and `pack` says how many there were.
@@ -37,6 +38,7 @@
 - The format may change, so long as every older archive still unpacks. An older program may report a newer archive as damaged.
 - Archives don't come from strangers, so there's no limit on a line's length, or on memory.
 - `--salvage` doesn't read around a bad sector. If the card can't read part of an archive, `unpack` exits with 2 and gives nothing.
+- In every command, the warning of a damaged block ends with the bytes that were skipped there, up to the next whole block, as in `(89,311 bytes skipped)` or `(1 byte skipped)`. For a block that can't be decoded, that's its own bytes. If none were skipped, as when a block is only missing or out of place, it has no such ending.
 - Without `--salvage`, an archive that fails a checksum gives no output at all. With it, the exit code is still 1.
 - From a damaged file, `--salvage` gives each archive's blocks in order and once each, where the first of them was found, even if that archive was joined twice on purpose. An archive of one block, or from the first version, is given wherever it's found, but after any archive that it interrupts. README.md has the exception for a patch. That needs the patch's own archive to be in order wherever it's found, with no more blocks between two of its own than it lacks there.
 - `add` skips the longest start of LOG that equals the end of the archive's log, byte for byte, where that end begins at the start of a line. It adds the rest. With `--all` it skips nothing.

@@ -50,14 +50,14 @@ test "an older archive's blocks are kept as they are, but for the last" {
 
 test "damage is refused, or with salvage is listed, unless there's no block left" {
   (good, forged) = (archive_of(["a\n"]), archives.join([[1, 2, 3]]))
-  at_start: List<Fault> = [:damaged(0)]
+  at_start: List<Fault> = [:damaged(0, forged.size)]
   expect check(forged + forged + good, 9, salvage: false) fails Faults { all } and all == at_start
   expect check(forged, 9, each(false, true)) fails Faults { all } and all == at_start
   expect check("a\n", 9, salvage: true) fails Faults { all: [:not_an_archive] }
 
   archive = concat([forged, good, "damage", good])
   checked = check(archive, 9, salvage: true)
-  expect checked.faults == [:damaged(forged.size + good.size), :damaged(0)]
+  expect checked.faults == [:damaged(forged.size + good.size, 6), :damaged(0, forged.size)]
   expect checked.ending.text == "a\na\n".bytes
 }
 

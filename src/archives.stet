@@ -17,6 +17,7 @@ part orders, proofs/archives
 
 import crc
 import leb128
+import system
 import ./blocks
 import ./checksums { Checksums }
 import ./logs
@@ -25,14 +26,19 @@ const magic = "CEL2"
 const first_magic = "CEL1"
 const magic_start = "CEL"
 
-// The offset is where a frame should have been, and the right one wasn't.
-pub type Fault = not_an_archive | damaged(offset: Size) | cut_short
+// The offset is where a frame should have been, and the right one wasn't. No bytes are skipped if
+// it's only missing or out of place.
+pub type Fault = not_an_archive | damaged(offset: Size, skipped: Size) | cut_short
 
 Fault is Shown {
   fn text(self) -> LogLine {
     match self {
       :not_an_archive => "this isn't an archive, or its start is damaged"
-      :damaged(offset) => "the block at byte {offset} is damaged or missing"
+      :damaged(offset, 0) => "the block at byte {offset} is damaged or missing"
+      :damaged(offset, skipped) => {
+        bytes = system.unquoted_line(skipped.with_noun("byte"))
+        "the block at byte {offset} is damaged or missing ({bytes} skipped)"
+      }
       :cut_short => "the end of the archive is missing"
     }
   }
@@ -45,6 +51,9 @@ pub fn refuse(faults: [Fault]) {
 }
 
 pub data Frame { offset: Size, end: Size, id: u32?, number: u64, count: u64, block: [u8] }
+
+// The fault to report if the frame's block can't be unpacked.
+pub fn Frame.as_fault(self) -> Fault { :damaged(@offset, @end - @offset) }
 
 pub fn join(blocks: [List<u8>]) -> List<u8> {
   require blocks.size > 0
@@ -200,6 +209,10 @@ pub fn scan(archive: [u8]) -> Scan {
     result.frames.last()?.end == archive.size and are_adjacent(result.frames)
   }
 
+  // Each byte is counted, either in a frame or as skipped. So losing a frame changes the faults.
+  claim result.faults is [:not_an_archive]
+    or bytes_in(result.frames) + bytes_skipped(result.faults) == archive.size
+
   // Frames never overlap.
   claim are_apart(result.frames)
 
@@ -230,6 +243,7 @@ pub fn scan(archive: [u8]) -> Scan {
       checksums.bytes == archive and not faults.is_empty()
     }
 
+    invariant offset <= archive.size and bytes_in(frames) + bytes_skipped(faults) == offset
     invariant are_apart(frames) and (frames.last()?.end else 0) <= offset
     invariant if faults.is_empty() {
       not is_after_damage
@@ -259,18 +273,27 @@ pub fn scan(archive: [u8]) -> Scan {
     }
 
     frame = frame_at(archive, offset, shortcut) else {
-      if not is_after_damage { faults.push(:damaged(offset)) }
       if shortcut is none { shortcut = Checksums(archive) }
+      end = end_of_damage(archive, offset, shortcut)
+      faults.push(:damaged(offset, end - offset))
       is_after_damage = true
-      distance = archive[offset + 1..].find_bytes(magic_start) else break
-      offset += 1 + distance
+      offset = end
       continue
     }
 
-    if not is_after_damage and not frame.may_follow(frames.last()) { faults.push(:damaged(offset)) }
+    if not is_after_damage and not frame.may_follow(frames.last()) {
+      faults.push(:damaged(offset, 0))
+    }
+
     is_after_damage = false
     offset = frame.end
     frames.push(frame)
+  }
+
+  prove every blocks: List<List<u8>> {
+    if is_archive_of(archive, blocks) { frames.size == blocks.size }
+  } by {
+    if frames.size < blocks.size { next_frame_reads_back(archive, blocks, frames.size) }
   }
 
   if frames.is_empty() and not begins_like_one(archive) {
@@ -283,6 +306,24 @@ pub fn scan(archive: [u8]) -> Scan {
 
   proof if faults.is_empty() { order_leaves_none_out(frames) }
   Scan { frames, faults }
+}
+
+// Returns the offset of the next whole frame, or else the archive's size.
+fn end_of_damage(archive: [u8], start: Size, shortcut: Checksums?) -> Size {
+  require start < archive.size
+  proved require if shortcut is some(checksums) { checksums.bytes == archive }
+  claim start < result <= archive.size
+
+  var offset = start
+  while archive[offset + 1..].find_bytes(magic_start) is some(distance) {
+    invariant start <= offset < archive.size
+    decreases archive.size - offset
+
+    offset += 1 + distance
+    if frame_at(archive, offset, shortcut) is not none { return offset }
+  }
+
+  archive.size
 }
 
 fn Frame.may_follow(self, previous: read Frame?) -> Bool {
@@ -307,6 +348,12 @@ spec fn is_whole(archive: [u8], frame: Frame) -> Bool {
 
 pub spec fn are_frames_of(frames: [Frame], blocks: [List<u8>]) -> Bool {
   frames.size == blocks.size and every index, frame in frames { frame.block == blocks[index] }
+}
+
+spec fn bytes_in(frames: [Frame]) -> Int { frames.sum(frame => frame.end - frame.offset) }
+
+spec fn bytes_skipped(faults: [Fault]) -> Int {
+  faults.sum(fault => if fault is :damaged(_, skipped) { skipped } else { 0 })
 }
 
 spec fn are_adjacent(frames: [Frame]) -> Bool {

@@ -24,11 +24,14 @@ test "the first version's archives are read, and can be joined to new ones" {
   first = first_version_frame(1, 2, "a") + first_version_frame(2, 2, "b")
   expect blocks_of(concat([first, archive_of(["c"]), first])) == ["a", "b", "c", "a", "b"]
   expect scan(concat(["damage", first])).frames.size == 2
-  expect split(first[..8]) fails :damaged(0)
+  expect split(first[..8]) fails :damaged(0, 8)
 }
 
 test "a loss between the first version's archives is noticed, if their lengths differ" {
-  expect split(first_version_frame(1, 41, "a") + first_version_frame(2, 2, "b")) fails :damaged(12)
+  expect split(first_version_frame(1, 41, "a") + first_version_frame(2, 2, "b")) fails :damaged(
+    12,
+    0,
+  )
 }
 
 test "blocks come back in order, even from archives that were joined" {
@@ -41,6 +44,18 @@ test "any flipped bit is noticed" {
   expect split(archive) fails _
 }
 
+test "a warning ends with the bytes that were skipped, if there were any" {
+  (skipped, ending) = each(
+    (0, ""),
+    (1, " (1 byte skipped)"),
+    (2, " (2 bytes skipped)"),
+    (89_311, " (89,311 bytes skipped)"),
+  )
+  archive = concat([archive_of(["one", "two"])[..18], "?".repeat(skipped), archive_of(["six"])])
+  expect scan(archive).faults.map(fault => "{fault}")
+    == ["the block at byte 18 is damaged or missing{ending}"]
+}
+
 test "an archive that's cut short anywhere is noticed" {
   archive = archive_of(["one", "two"])
   expect split(archive[..each(0..archive.size)]) fails _
@@ -50,21 +65,21 @@ test "an archive that's cut short anywhere is noticed" {
 test "a block that's missing, repeated or out of order is noticed" {
   archive = archive_of(["one", "two", "six"])
   (first, second, third) = (archive[..18], archive[18..36], archive[36..])
-  expect split(concat([first, third])) fails :damaged(18)
-  expect split(concat([second, third])) fails :damaged(0)
-  expect split(concat([first, second, second, third])) fails :damaged(36)
-  expect split(concat([first, third, second])) fails :damaged(18)
+  expect split(concat([first, third])) fails :damaged(18, 0)
+  expect split(concat([second, third])) fails :damaged(0, 0)
+  expect split(concat([first, second, second, third])) fails :damaged(36, 0)
+  expect split(concat([first, third, second])) fails :damaged(18, 0)
 }
 
 test "the start of one archive and the end of a shorter one aren't taken for a whole one" {
   (long, short) = (archive_of(List.filled(41, "one")), archive_of(["two", "six"]))
-  expect split(concat([long[..18], short[18..]])) fails :damaged(18)
+  expect split(concat([long[..18], short[18..]])) fails :damaged(18, 0)
 }
 
 test "nor are the start and the end of two archives of the same length" {
   (last_year, this_year) = (archive_of(["one", "two"]), archive_of(["six", "ten"]))
-  expect split(concat([last_year[..18], this_year[18..]])) fails :damaged(18)
-  expect split(first_version_frame(1, 2, "one") + this_year[18..]) fails :damaged(14)
+  expect split(concat([last_year[..18], this_year[18..]])) fails :damaged(18, 0)
+  expect split(first_version_frame(1, 2, "one") + this_year[18..]) fails :damaged(14, 0)
 }
 
 test "whichever blocks are lost from joined archives, it's noticed unless they're whole archives" {
@@ -87,7 +102,7 @@ test "a flipped bit costs only the block that it's in" {
   at = each(0..archive.size)
   archive[at] ^= u8(1) << each(0..8)
   found = scan(archive)
-  expect found.faults == [:damaged(at / 18 * 18)]
+  expect found.faults == [:damaged(at / 18 * 18, 18)]
   expect found.frames.map(frame => Int(frame.number)) == [1, 2, 3].filter(n => n != at / 18 + 1)
 }
 

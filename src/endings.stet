@@ -34,7 +34,7 @@ pub fn read(frames: [Frame], size: Size) -> Ending {
       invariant is_end_of(log_of(frames[..done + index]), ending.text, size)
 
       text = found else {
-        ending.faults.push(:damaged(batch[index].offset))
+        ending.faults.push(batch[index].as_fault())
         continue
       }
 

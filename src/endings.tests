@@ -44,6 +44,6 @@ test "each block that can't be unpacked is reported and left out, however far it
   for index in forged { packed[index] = [1, 2, 3] }
   archive = archives.join(packed)
   frames = archives.scan(archive).frames
-  expect read(frames, 1).faults == forged.map(index => Fault.damaged(frames[index].offset))
+  expect read(frames, 1).faults == forged.map(index => Fault.damaged(frames[index].offset, 18))
   expect read(frames, 1000).text == "a\n".repeat(68).bytes
 }

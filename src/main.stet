@@ -376,7 +376,7 @@ fn convert_blocks(
           continue
         }
 
-        skipped.push(:damaged(batch[index].offset))
+        skipped.push(batch[index].as_fault())
         if not salvage { refuse(skipped) }
       }
     }

@@ -29,6 +29,10 @@ fn failure(exit_code: Int, message: Str) -> CommandResult {
   CommandResult { exit_code, stderr: "celog: {message}\n" }
 }
 
+fn damage(offset: Int, skipped: Int) -> CommandResult {
+  failure(1, "the block at byte {offset} is damaged or missing ({skipped} bytes skipped)")
+}
+
 test "a log comes back, on standard output or in a file" with scenarios {
   with_tool(() => {
     expect run_command("unpack log.cel") == CommandResult { stdout: evening }
@@ -125,14 +129,13 @@ test "a damaged archive gives no events" with scenarios {
     var archive = bytes_of("log.cel")
     archive[20] ^= 1
     write_file("bad.cel", archive)
-    expect run_command("unpack bad.cel -o back")
-      == failure(1, "the block at byte 0 is damaged or missing")
+    expect run_command("unpack bad.cel -o back") == damage(0, archive.size)
     expect read_file("back") is none
 
     write_file("forged.cel", archives.join([[1, 2, 3]]))
     expect run_command(
       each("unpack forged.cel", "explain forged.cel", "explain forged.cel --events")
-    ) == failure(1, "the block at byte 0 is damaged or missing")
+    ) == damage(0, bytes_of("forged.cel").size)
     expect run_command("unpack log") == failure(1, "this isn't an archive, or its start is damaged")
   })
 }
@@ -189,7 +192,7 @@ test "salvage gives back the blocks that are whole, and still reports the damage
     second = archive.size / 3
     archive[second + 10] ^= 1
     write_file("bad.cel", archive)
-    refusal = failure(1, "the block at byte {second} is damaged or missing")
+    refusal = damage(second, archive.size / 3)
     expect run_command("unpack bad.cel") == refusal
     expect run_command("explain bad.cel") == refusal
     expect run_command("unpack bad.cel --salvage") == CommandResult { ..refusal, stdout: "a\nc\n" }
@@ -202,7 +205,7 @@ test "salvage gives no event twice after a `cat` that was cut short and run agai
     added = archives.join(["a\n", "b\n", "c\n"].map(text => blocks.pack(text).block))
     write_file("all.cel", concat([bytes_of("log.cel"), added[..added.size / 2], added]))
     torn = bytes_of("log.cel").size + added.size / 3
-    refusal = failure(1, "the block at byte {torn} is damaged or missing")
+    refusal = damage(torn, added.size / 2 - added.size / 3)
     expect run_command("unpack all.cel --salvage")
       == CommandResult { ..refusal, stdout: evening + "a\nb\nc\n" }
   })
@@ -212,7 +215,7 @@ test "salvage goes on past a block that matches its checksum and can't be decode
   with_tool(() => {
     (good, forged) = (bytes_of("log.cel"), archives.join([[1, 2, 3]]))
     write_file("bad.cel", concat([good, forged, good]))
-    refusal = failure(1, "the block at byte {good.size} is damaged or missing")
+    refusal = damage(good.size, forged.size)
     expect run_command("unpack bad.cel --salvage -o back") == refusal
     expect read_file("back") == evening + evening
     expect run_command("unpack bad.cel -o new") == refusal
@@ -559,8 +562,8 @@ test "add --salvage adds, skips and refuses as add does" with scenarios {
     before = all_files()
     expect run_command("add grown.log home.log --salvage")
       == failure(1, "this isn't an archive, or its start is damaged")
-    expect run_command("add grown.log wreck.cel --salvage")
-      == failure(1, "the block at byte 0 is damaged or missing")
+    expect run_command("add grown.log wreck.cel --salvage") == damage(0, 22)
+    expect run_command("unpack wreck.cel --salvage") == damage(0, 22)
     expect run_command("add grown.log missing.cel --salvage")
       == failure(2, "\"missing.cel\": no such file or folder")
     expect all_files() == before
@@ -603,7 +606,7 @@ test "add --salvage adds after any block that's left, and the damage is still re
   })
 }
 
-const lost_start = "celog: the block at byte 0 is damaged or missing\n"
+fn lost_start() -> Text { damage(0, archive_after([:flipped]).size).stderr }
 
 // Like `with_tool`, but the archive has a damaged block before the evening's.
 fn with_damage(scene: fn()) {
@@ -617,13 +620,13 @@ test "add --salvage reports damage when nothing is new, or the log is too early"
   with_damage(() => {
     (before, early) = (all_files(), "2000-01-01T00:00:00 bell ring\n")
     expect run_command("add log log.cel --salvage")
-      == CommandResult { ..added(0, 4), stderr: lost_start }
+      == CommandResult { ..added(0, 4), stderr: lost_start() }
     expect run_command("add - log.cel --salvage", input: early)
-      == CommandResult { exit_code: 2, stderr: "{lost_start}celog: {starts_earlier}\n" }
+      == CommandResult { exit_code: 2, stderr: "{lost_start()}celog: {starts_earlier}\n" }
     expect all_files() == before
 
     expect run_command("add - log.cel --all --salvage", input: early)
-      == CommandResult { ..added(1, 0), stderr: lost_start }
+      == CommandResult { ..added(1, 0), stderr: lost_start() }
     expect run_command("unpack log.cel --salvage").stdout == evening + early
   })
 }
@@ -657,7 +660,7 @@ test "of three adds at once to a damaged archive, each that succeeds keeps its l
       simulate(() => tasks.map(lines, line => run_command("add - log.cel --salvage", input: line)))
     salvaged = run_command("unpack log.cel --salvage")
     log = salvaged.stdout
-    expect log.starts_with(evening) and salvaged.stderr == lost_start
+    expect log.starts_with(evening) and salvaged.stderr == lost_start()
     expect log.size == evening.size + lines.filter(line => log.contains(line)).join("").size
     for index, line in lines {
       if ended[index].exit_code == 0 { expect log.contains(line) }
