@@ -8,7 +8,7 @@ None.
 2. Something that was expected and never happened doesn't turn up in my log.
 3. A pairing is in my archive only if the archive would be larger without it.
 4. The queue of pending expectations never holds more than its fixed size.
-5. An event that comes when it's expected costs only a few bits, whatever came in between, and however many readings a meter writes. That's under 4 on average, in a log of whole seconds. It may be more where a coarser tick makes the whole block smaller, as beside a meter on the minute, and where more than three habits are due together.
+5. An event that comes when it's expected costs only a few bits, whatever came in between, and however many readings a meter writes. That's under 4 on average, in a log of whole seconds. It may be more where a coarser tick makes the whole block smaller, as beside a meter on the minute, and where more than three habits are due together. An event that ends a quiet night also pays for the night's silence, so it may cost more too: 5.51 bits for a habit in a house with 300 events a day, and 11.96 in one with 2,000.
 6. If the card damages my archive, I'm told so, and I'm never given wrong events.
 7. No command replaces or changes a file that I already have, except that `add` changes its ARCHIVE.
 8. Whatever goes wrong while adding, my archive keeps all that it held, and gets all of the new lines or none. That rests on my card's journal, so no second copy is left.
