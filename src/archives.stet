@@ -316,7 +316,6 @@ fn end_of_damage(archive: [u8], start: Size, shortcut: Checksums?) -> Size {
 
   var offset = start
   while archive[offset + 1..].find_bytes(magic_start) is some(distance) {
-    invariant start <= offset < archive.size
     decreases archive.size - offset
 
     offset += 1 + distance

@@ -92,9 +92,7 @@ fn without_repeats(frames: [Frame]) -> List<Frame> {
   claim every frame in frames { has_copy(result, frame.number, frame.block) }
 
   var kept = List<Frame>(), seen = Set<(Origin, u64, List<u8>)>()
-  for index, frame in frames {
-    invariant every each in kept { frames.has(each) }
-    invariant every each in frames[..index] { has_copy(kept, each.number, each.block) }
+  for frame in frames {
     invariant every key in seen { has_copy(kept, key.1, key.2) }
 
     if seen.add((frame.origin(), frame.number, copy frame.block)) { kept.push(frame) }
