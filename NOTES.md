@@ -1,7 +1,7 @@
 # Notes
 
 ## Open questions
-None.
+- **Should `--salvage` end half a line that's followed by damage and then by another archive's first block?** It lets the line run on, as it does in any join, so two lines can read as one (rule 6). A patch can cause that too, if its backup ended in half a line, and `add --salvage` has begun a new block since.
 
 ## Rules that must always hold
 1. I get my log back byte for byte, with each dot and comma, from new archives and from old ones: every time and every value, in the order that they were written.
