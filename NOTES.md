@@ -56,7 +56,7 @@
 - Archives that are joined by `cat` unpack as their logs joined. If a log ends without a newline, the next log's first line runs on from its last, even with damage between them.
 - If an archive's last block ends in half a line, and `--salvage` then gives a block that isn't an archive's first, it puts an LF between them. That happens when a patch holds the end of a shorter backup, whose later lines in that block are lost.
 - If archives were joined, losing, repeating or moving a whole one of them isn't noticed. Losing a part of one is, since each block has a 32-bit id of its archive. Archives from the first version have no id, so the start of one and the end of another with as many blocks pass for a whole one. Adding to them mends that, as does unpacking them and packing them again.
-- A block that matches its checksum and can't be decoded, as a forged one may, is reported as damaged. Without `--salvage` that ends the run, and the blocks before it have been printed by then.
+- A block that matches its checksum and can't be decoded, as a forged one may, is reported as damaged. Without `--salvage` that ends the run, and the blocks before it have been printed by then. If such blocks are the only damage, an archive that was joined twice is given twice. A flipped bit in one of them makes that once, with the same warning.
 - If `pack` or `add` can't print its summary, it exits with 2, though the archive has been saved.
 - `unpack -o` looks at its name before it reads the archive, and refuses even a link, a pipe or a device. If another run is still writing that name, it says that it's busy, and exits with 2. If no block could be salvaged, it makes no file.
 - The bits that `explain` shows for an event include its finer digits, and any change in how times are written.
