@@ -1,15 +1,12 @@
 # Notes
 
-## Open questions
-- **Should `--salvage` end half a line that's followed by damage and then by another archive's first block?** It lets the line run on, as it does in any join, so two lines can read as one (rule 6). A patch can cause that too, if its backup ended in half a line, and `add --salvage` has begun a new block since.
-
 ## Rules that must always hold
 1. I get my log back byte for byte, with each dot and comma, from new archives and from old ones: every time and every value, in the order that they were written.
 2. Something that was expected and never happened doesn't turn up in my log.
 3. A pairing is in my archive only if the archive would be larger without it.
 4. The queue of pending expectations never holds more than its fixed size.
 5. An event that comes when it's expected costs only a few bits, whatever came in between, and however many readings a meter writes. That's under 4 on average, in a log of whole seconds. It may be more where a coarser tick makes the whole block smaller, as beside a meter on the minute, and where more than three habits are due together. An event that ends a quiet night also pays for the night's silence, so it may cost more too: 5.51 bits for a habit in a house with 300 events a day, and 11.96 in one with 2,000.
-6. If the card damages my archive, I'm told so, and I'm never given wrong events.
+6. If the card damages my archive, I'm told so, and I'm never given wrong events. There's one limit: half a line may run on into another archive's first block, even across damage, so that two lines read as one.
 7. No command replaces or changes a file that I already have, except that `add` changes its ARCHIVE.
 8. Whatever goes wrong while adding, my archive keeps all that it held, and gets all of the new lines or none. That rests on my card's journal, so no second copy is left.
 9. Adding the same log twice running, without `--all`, changes nothing the second time.
