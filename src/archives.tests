@@ -252,15 +252,15 @@ test "whichever stretches are from whichever nights, the blocks that are left st
 }
 
 // A letter is an archive of nine blocks, and a digit is a block's number.
-table Mix           | found: Str          | given: Str {
-  patch             | "a1 b3 a5"          | "a1 b3 a5"
-  patch_at_start    | "b1 a2 b3 a4"       | "b1 a2 b3 a4"
-  patch_and_move    | "a8 a1 b3 a6 a5"    | "a1 b3 a5 a6 a8"
-  patch_twice_over  | "a1 b3 a5 a1 b3 a5" | "a1 b3 a5"
-  no_room           | "a1 b2 b3 a3"       | "a1 a3 b2 b3"
-  nothing_missing   | "a1 b2 a3 a2"       | "a1 a2 a3 b2"
-  stray_from_next   | "a1 b2 a3 b1 b2 b3" | "a1 a3 b1 b2 b3"
-  gaps_out_of_order | "a5 b1 a7 a1 b4 a3" | "a1 a3 a5 b1 a7 b4"
+table Mix            | found: Str          | given: Str {
+  patch              | "a1 b3 a5"          | "a1 b3 a5"
+  patch_at_start     | "b1 a2 b3 a4"       | "b1 a2 b3 a4"
+  patch_and_move     | "a8 a1 b3 a6 a5"    | "a1 b3 a5 a6 a8"
+  patch_twice_over   | "a1 b3 a5 a1 b3 a5" | "a1 b3 a5"
+  no_room            | "a1 b2 b3 a3"       | "a1 a3 b2 b3"
+  nothing_missing    | "a1 b2 a3 a2"       | "a1 a2 a3 b2"
+  stray_from_next    | "a1 b2 a3 b1 b2 b3" | "a1 a3 b1 b2 b3"
+  holes_out_of_order | "a5 b1 a7 a1 b4 a3" | "a1 a3 a5 b1 a7 b4"
 }
 
 test "a block is only left among another archive's if it could be a patch" {

@@ -17,27 +17,8 @@ pub fn Scan.in_log_order(self) -> List<Frame> {
 
   if @faults.is_empty() { return @frames }
   frames = without_repeats(@frames)
-  layout = layout_of(frames)
-  var starts = Map<Origin, Size>(), placed = List<(Place, Frame)>()
-  var before_gap: Place = (0, 0), gap_end = 0
-  for index, frame in frames {
-    invariant placed.size == index and every at in 0..index { placed[at].1 == frames[at] }
-
-    is_patch = index < gap_end and not layout.moved.has(frame.origin())
-    place = if is_patch {
-      before_gap
-    } else {
-      (starts.get_or_insert(frame.origin(), frame.offset), frame.number)
-    }
-
-    placed.push((place, frame))
-
-    // A patch's own gap counts too, so that its archive's blocks can't overtake each other.
-    if (is_patch or index >= gap_end) and layout.gaps.get(index) is some(end) {
-      (before_gap, gap_end) = (place, max(gap_end, end))
-    }
-  }
-
+  places = places_of(frames)
+  var placed = List.filled_by(frames.size, index => (places[index], frames[index]))
   placed.sort_by(((place, _)) => place)
   with_line_ends(placed.map(((_, frame)) => frame))
 }
@@ -72,15 +53,48 @@ fn Frame.ends_log_mid_line(self) -> Bool {
   logs.is_mid_line(text)
 }
 
-// Where an archive was first found, and a number in it. Frames with one place keep their order.
-type Place = (Size, u64)
+// Frames are sorted by the offset where their archive was first found, and then by their number in
+// it. Those with the same place keep their order.
+data Place { archive_start: Size, number: u64 }
 
-// Tells archives apart, by an id and a count or else by an offset.
-type Origin = (u32, u64, Size)
+Place is Ordered
 
-// A frame stands alone if it's a whole archive, or doesn't say which one it's from.
+// A stretch of the frames in which an archive lacks some blocks, and so may have been patched. It
+// has the place of the frame before it, and ends at the index of the frame after it.
+data Hole { place: Place, end: Size }
+
+fn places_of(frames: [Frame]) -> List<Place> {
+  claim result.size == frames.size
+
+  layout = layout_of(frames)
+  var starts = Map<Origin, Size>(), places = List<Place>(), hole: Hole? = none
+  for index, frame in frames {
+    if hole?.end == index { hole = none }
+    own_hole_end = layout.hole_ends.get(index)
+
+    if edit hole is some(patched) and not layout.moved.has(frame.origin()) {
+      places.push(patched.place)
+
+      // A patch's own hole counts too, so that its archive's blocks can't overtake each other.
+      if own_hole_end is some(end) { patched.end = max(patched.end, end) }
+      continue
+    }
+
+    archive_start = starts.get_or_insert(frame.origin(), frame.offset)
+    place = Place { archive_start, number: frame.number }
+    places.push(place)
+    if hole is none and own_hole_end is some(end) { hole = Hole { place, end } }
+  }
+
+  places
+}
+
+// Tells archives apart. A frame stands alone if it's a whole archive, or has no id to say which one
+// it's from.
+type Origin = archive(id: u32, count: u64) | alone(offset: Size)
+
 fn Frame.origin(self) -> Origin {
-  if @count > 1 and @id is some(id) { (id, @count, 0) } else { (0, 0, @offset) }
+  if @count > 1 and @id is some(id) { :archive(id, @count) } else { :alone(@offset) }
 }
 
 spec fn has_copy(frames: [Frame], number: u64, block: [u8]) -> Bool {
@@ -101,23 +115,30 @@ fn without_repeats(frames: [Frame]) -> List<Frame> {
   kept
 }
 
-// An archive has a gap from one of its frames to its next by number, if that comes later, and no
+// An archive has a hole from one of its frames to its next by number, if that comes later, and no
 // more frames are between them than numbers are missing. If it doesn't, the archive has been moved.
 data Layout {
-  gaps: Map<Size, Size> = Map(),  // from the index of the frame before, to that of the one after
+  hole_ends: Map<Size, Size> = Map(),  // from the index of the frame before, to that of the next
   moved: Set<Origin> = Set(),
 }
 
 fn layout_of(frames: [Frame]) -> Layout {
-  var layout = Layout {}, order = List.filled_by(frames.size, index => (index, frames[index]))
-  order.sort_by(((_, frame)) => (frame.origin(), frame.number))
-  for at in 1..order.size {
-    ((start, before), (end, after)) = (order[at - 1], order[at])
-    if before.origin() != after.origin() { continue }
-    if start < end and i128(end - start) <= i128(after.number) - i128(before.number) {
-      layout.gaps[start] = end
-    } else {
-      _ = layout.moved.add(after.origin())
+  var members = Map<Origin, List<(Size, u64)>>()  // each archive's indexes and numbers
+  for index, frame in frames {
+    if frame.origin() is :alone(_) { continue }
+    members.get_or_insert(frame.origin(), []).push((index, frame.number))
+  }
+
+  var layout = Layout {}
+  for origin, found in members {
+    by_number = found.sorted_by(((_, number)) => number)
+    for at in 1..by_number.size {
+      ((start, number), (end, next_number)) = (by_number[at - 1], by_number[at])
+      if start < end and i128(end - start) <= i128(next_number) - i128(number) {
+        layout.hole_ends[start] = end
+      } else {
+        _ = layout.moved.add(origin)
+      }
     }
   }
 
