@@ -2,6 +2,7 @@
 part proofs/additions
 
 import parallel
+import ./amendments
 import ./archives { Fault, Faults, Frame, Scan, refuse }
 import ./blocks
 import ./endings { Ending }
@@ -222,7 +223,7 @@ fn extend_damaged(archive: [u8], frames: [Frame], text: [u8]) -> List<u8> fails 
   pieces = blocks.split(rest)
   var packed = parallel.map(pieces, piece => blocks.pack(piece).block)
   if reopened is none { packed.insert(0, copy last.block) }
-  larger = archives.amend(archive, packed) else fail CannotAmend {}
+  larger = amendments.amend(archive, packed) else fail CannotAmend {}
 
   spec found = frames_in(larger)
   spec kept = frames.size - 1 + Int(reopened is none)

@@ -11,8 +11,8 @@
 // Archives that are joined end to end read as their logs joined. If the end of one and the start of
 // the next are lost, the id shows that what's left isn't one archive.
 //
-// The first version's frames start with "CEL1", and have no id. Only `amend` writes one, in place
-// of another. It leaves a frame's id as it was, too, since nothing checks an id against the blocks.
+// The first version's frames start with "CEL1", and have no id. Only `with_block_replaced` writes
+// one. It leaves a frame's id as it was, too, since nothing checks an id against the blocks.
 part orders, proofs/archives
 
 import crc
@@ -92,51 +92,24 @@ fn put_frame(edit archive: List<u8>, id: u32?, number: u64, count: u64, block: [
   archive.put_le32(crc.crc32(0, frame))
 }
 
-// Returns the archive with these blocks in place of the last in its log's order, and with its
-// damage left as it is. Returns none if it wouldn't then be read that way.
-pub fn amend(archive: [u8], blocks: [List<u8>]) -> List<u8>? {
-  require blocks.size > 0
-  claim never panics
-  claim if result is some(amended) { is_amended(scan(archive), scan(amended), blocks) }
+// Returns the archive with another block in one of its frames. Later copies of that frame change
+// with it, or they'd no longer be left out as repeats. All other bytes stay as they are.
+pub fn with_block_replaced(archive: [u8], found: Scan, replaced: Frame, block: [u8]) -> List<u8> {
+  proved require found == scan(archive)
 
-  found = scan(archive)
-  ordered = found.in_log_order()
-  last = try ordered.last()
-
-  // Later copies of the last frame have to change with it, or they'd no longer be left out.
-  var start = List<u8>(), copied: Size = 0
+  var changed = List<u8>(), copied: Size = 0
   for index, frame in found.frames {
     invariant copied <= if index == 0 { 0 } else { found.frames[index - 1].end }
 
-    if frame.offset >= last.offset and frame.is_copy_of(last) {
-      start.extend(archive[copied..frame.offset])
-      put_frame(edit start, last.id, last.number, last.count, blocks[0])
+    if frame.offset >= replaced.offset and frame.is_copy_of(replaced) {
+      changed.extend(archive[copied..frame.offset])
+      put_frame(edit changed, frame.id, frame.number, frame.count, block)
       copied = frame.end
     }
   }
 
-  // An archive of one block is never taken for a part or a copy of an earlier one.
-  added = blocks[1..].flat_map(block => join([block]))
-
-  // A frame that has lost just its last byte would take the next frame's "C" for it, one time in
-  // 256. Another byte between them prevents that.
-  for gap in ["", "\n"] {
-    amended = concat([start, archive[copied..], gap, added])
-    if is_amended(found, scan(amended), blocks) { return amended }
-  }
-
-  none
-}
-
-// Whether no fault has gone, and these blocks have taken the place of the last in the log's order.
-pub fn is_amended(before: Scan, after: Scan, blocks: [List<u8>]) -> Bool {
-  (had, has) = (before.in_log_order(), after.in_log_order())
-  kept = had.size - 1
-  after.faults.size >= before.faults.size
-    and kept >= 0
-    and has.size == kept + blocks.size
-    and (every at in 0..kept { has[at].block == had[at].block })
-    and every at in 0..blocks.size { has[kept + at].block == blocks[at] }
+  changed.extend(archive[copied..])
+  changed
 }
 
 fn Frame.is_copy_of(self, other: Frame) -> Bool {

@@ -1,4 +1,5 @@
-fn archive_of(blocks: [Str]) -> List<u8> { join(blocks.map(block => copy block.bytes)) }
+// An archive of these very bytes, which needn't be blocks that unpack.
+pub fn framed(blocks: [Str]) -> List<u8> { join(blocks.map(block => copy block.bytes)) }
 
 // Returns the frames, or fails with the first fault.
 fn split(archive: [u8]) -> List<Frame> {
@@ -7,22 +8,24 @@ fn split(archive: [u8]) -> List<Frame> {
   found.frames
 }
 
-fn blocks_of(archive: [u8]) -> List<Text> { split(archive).map(frame => frame.block.utf8_lossy()) }
+pub fn blocks_of(archive: [u8]) -> List<Text> {
+  split(archive).map(frame => frame.block.utf8_lossy())
+}
 
 // The checksums are from zlib.
 test "a frame, worked by hand" {
   (id, checksum) = (u32(0x9e83486d), u32(0x87635af4))
-  expect archive_of(["ab"]) == concat(["CEL2", id.le_bytes(), [1, 1, 2], "ab", checksum.le_bytes()])
+  expect framed(["ab"]) == concat(["CEL2", id.le_bytes(), [1, 1, 2], "ab", checksum.le_bytes()])
 }
 
-fn first_version_frame(number: u8, count: u8, block: Str) -> List<u8> {
+pub fn first_version_frame(number: u8, count: u8, block: Str) -> List<u8> {
   frame = concat(["CEL1", [number, count, u8(block.size)], block])
   frame + crc.crc32(0, frame).le_bytes()
 }
 
 test "the first version's archives are read, and can be joined to new ones" {
   first = first_version_frame(1, 2, "a") + first_version_frame(2, 2, "b")
-  expect blocks_of(concat([first, archive_of(["c"]), first])) == ["a", "b", "c", "a", "b"]
+  expect blocks_of(concat([first, framed(["c"]), first])) == ["a", "b", "c", "a", "b"]
   expect scan(concat(["damage", first])).frames.size == 2
   expect split(first[..8]) fails :damaged(0, 8)
 }
@@ -35,11 +38,11 @@ test "a loss between the first version's archives is noticed, if their lengths d
 }
 
 test "blocks come back in order, even from archives that were joined" {
-  expect blocks_of(archive_of(["a", "", "c"]) + archive_of(["d"])) == ["a", "", "c", "d"]
+  expect blocks_of(framed(["a", "", "c"]) + framed(["d"])) == ["a", "", "c", "d"]
 }
 
 test "any flipped bit is noticed" {
-  var archive = archive_of(["one", "two"])
+  var archive = framed(["one", "two"])
   archive[each(0..archive.size)] ^= u8(1) << each(0..8)
   expect split(archive) fails _
 }
@@ -51,19 +54,19 @@ test "a warning ends with the bytes that were skipped, if there were any" {
     (2, " (2 bytes skipped)"),
     (89_311, " (89,311 bytes skipped)"),
   )
-  archive = concat([archive_of(["one", "two"])[..18], "?".repeat(skipped), archive_of(["six"])])
+  archive = concat([framed(["one", "two"])[..18], "?".repeat(skipped), framed(["six"])])
   expect scan(archive).faults.map(fault => "{fault}")
     == ["the block at byte 18 is damaged or missing{ending}"]
 }
 
 test "an archive that's cut short anywhere is noticed" {
-  archive = archive_of(["one", "two"])
+  archive = framed(["one", "two"])
   expect split(archive[..each(0..archive.size)]) fails _
   expect split(archive[..18]) fails :cut_short
 }
 
 test "a block that's missing, repeated or out of order is noticed" {
-  archive = archive_of(["one", "two", "six"])
+  archive = framed(["one", "two", "six"])
   (first, second, third) = (archive[..18], archive[18..36], archive[36..])
   expect split(concat([first, third])) fails :damaged(18, 0)
   expect split(concat([second, third])) fails :damaged(0, 0)
@@ -72,19 +75,19 @@ test "a block that's missing, repeated or out of order is noticed" {
 }
 
 test "the start of one archive and the end of a shorter one aren't taken for a whole one" {
-  (long, short) = (archive_of(List.filled(41, "one")), archive_of(["two", "six"]))
+  (long, short) = (framed(List.filled(41, "one")), framed(["two", "six"]))
   expect split(concat([long[..18], short[18..]])) fails :damaged(18, 0)
 }
 
 test "nor are the start and the end of two archives of the same length" {
-  (last_year, this_year) = (archive_of(["one", "two"]), archive_of(["six", "ten"]))
+  (last_year, this_year) = (framed(["one", "two"]), framed(["six", "ten"]))
   expect split(concat([last_year[..18], this_year[18..]])) fails :damaged(18, 0)
   expect split(first_version_frame(1, 2, "one") + this_year[18..]) fails :damaged(14, 0)
 }
 
 test "whichever blocks are lost from joined archives, it's noticed unless they're whole archives" {
   joined = [["a1"], ["b1", "b2"], ["c1", "c2"], ["d1", "d2", "d3"]]
-  archive = joined.flat_map(blocks => archive_of(blocks))
+  archive = joined.flat_map(blocks => framed(blocks))
   survivors = each(1..256)
   var left = List<u8>(), names = List<Text>()
   for index, frame in split(archive) {
@@ -98,7 +101,7 @@ test "whichever blocks are lost from joined archives, it's noticed unless they'r
 }
 
 test "a flipped bit costs only the block that it's in" {
-  var archive = archive_of(["one", "CEL", "six"])
+  var archive = framed(["one", "CEL", "six"])
   at = each(0..archive.size)
   archive[at] ^= u8(1) << each(0..8)
   found = scan(archive)
@@ -107,7 +110,7 @@ test "a flipped bit costs only the block that it's in" {
 }
 
 test "amid damage, an archive of one block and the first version's blocks stay as they are" {
-  (marker, two) = (archive_of(["-"]), first_version_frame(2, 2, "b"))
+  (marker, two) = (framed(["-"]), first_version_frame(2, 2, "b"))
   found = scan(concat([marker, two, first_version_frame(1, 2, "a"), two, marker]))
   expect found.in_log_order().map(frame => frame.block.utf8_lossy()) == ["-", "b", "a", "b", "-"]
 }
@@ -117,7 +120,7 @@ type Tile = List<Piece> where 1 <= it.size <= 4
 
 fn Piece.bytes(self) -> List<u8> {
   match self {
-    :whole => archive_of(["one"])
+    :whole => framed(["one"])
     :noise(byte) => [byte]
     :false_header(is_first_version, mebibytes) => {
       var header = concat([if is_first_version { "CEL1" } else { "CEL2 id " }, [1, 1]])
@@ -133,76 +136,6 @@ test "whole frames are found promptly among any mix of false ones" (tile: Tile) 
   tiles = List.filled(100_000, tile.flat_map(piece => piece.bytes())).flatten()
   found = scan(tiles + List.filled(32 << 20, u8(0)))
   expect found.frames.size == 100_000 * tile.count(piece => piece is :whole)
-}
-
-fn amended(archive: [u8], blocks: [Str]) -> List<u8>? {
-  amend(archive, blocks.map(block => copy block.bytes))
-}
-
-// Returns the blocks that are salvaged once a damaged archive has been amended.
-fn salvaged_after(archive: [u8], blocks: [Str]) -> List<Text> {
-  found = scan(amended(archive, blocks) else panic("it was refused"))
-  expect not found.faults.is_empty()
-  found.in_log_order().map(frame => frame.block.utf8_lossy())
-}
-
-test "amending keeps a flipped bit and all around it, so the bit could still be mended" {
-  var archive = archive_of(["one", "two", "six"])
-  (at, bit) = (each(0..36), u8(1) << each(0, 7))
-  archive[at] ^= bit
-  var larger = amended(archive, ["sixty", "ten", "ten"]) else panic("it was refused")
-  expect scan(larger).faults == scan(archive).faults
-  larger[at] ^= bit
-  expect blocks_of(larger) == ["one", "two", "sixty", "ten", "ten"]
-}
-
-test "an archive that's cut short anywhere stays damaged, and its remains are kept" {
-  archive = copy archive_of(["one", "two"])[..each(18..36)]
-  expect salvaged_after(archive, ["ones", "two"]) == ["ones", "two"]
-  expect amended(archive, ["one", "two"]) == archive + archive_of(["two"])
-}
-
-test "a frame that has lost its last byte doesn't swallow the next, whatever that byte was" {
-  archives = List.filled_by(3000, number => archive_of(["one", "{number}"]))
-  expect archives.any(archive => archive.ends_with("C"))
-    and archives.any(archive => archive.ends_with("\n"))
-  for archive in archives {
-    expect salvaged_after(archive[..archive.size - 1], ["one", "ten"]) == ["one", "ten"]
-  }
-}
-
-test "new blocks aren't taken for copies of old ones" {
-  archive = concat(["damage", archive_of(["one", "two"])])
-  expect salvaged_after(archive, ["two", "one", "two"]) == ["one", "two", "one", "two"]
-}
-
-test "the last block is replaced wherever it is, and however often it's repeated" {
-  archive = archive_of(["one", "two"])
-  order = each([1, 0, 0], [0, 1, 1], [1, 0, 1])
-  moved = order.flat_map(index => archive[index * 18..][..18])
-  expect salvaged_after(moved, ["twos", "ten"]) == ["one", "twos", "ten"]
-}
-
-test "an earlier archive that's just like the last is left alone" {
-  (one, two) = (archive_of(["one"]), archive_of(["one", "two"]))
-  expect salvaged_after(concat(["damage", one, one]), ["ones"]) == ["one", "ones"]
-  expect amended(two + two, ["twos"]).map(larger => blocks_of(larger))
-    == ["one", "two", "one", "twos"]
-}
-
-test "the first version's last frame is replaced by one that still follows the others" {
-  start = concat(["damage", first_version_frame(1, 2, "a")])
-  expect amended(start + first_version_frame(2, 2, "b"), ["bc"])
-    == start + first_version_frame(2, 2, "bc")
-}
-
-test "nothing is amended if there's no frame, or the new blocks wouldn't be found" {
-  expect amended("CEL2", ["one"]) is none
-
-  // These ids were chosen so that the checksums that the frames lack are "\nCEL" and "CEL2".
-  (outer, inner) = (u32(0xf914e095).le_bytes(), u32(0x3b7391e7).le_bytes())
-  forged = concat([archive_of(["one"]), "CEL2", outer, [1, 1, 11], "CEL2", inner, [1, 1, 0]])
-  expect amended(forged, ["one", "two"]) is none
 }
 
 type BlockCount = Int where 1 <= it <= 8
@@ -237,7 +170,7 @@ test "whichever stretches are from whichever nights, the blocks that are left st
   is_joined_to_others: Bool,
 ) {
   var archive = Night { shape: :one_archive, blocks: 8, last_block_size: 255 }.archive()
-  other = if is_joined_to_others { archive_of(["one", "two"]) } else { [] }
+  other = if is_joined_to_others { framed(["one", "two"]) } else { [] }
   for patch in patches {
     backup = patch.night.archive()
     start = backup.size / 100 * patch.sector / 256 * 100
