@@ -9,6 +9,7 @@ import ./endings { Ending }
 import ./logs { is_mid_line }
 import ./overlaps
 import ./stamps { Stamp }
+import ./unpacking { frames_in, is_undamaged, log_in }
 
 // A log may start this long before the archive ends, as when the clocks have gone back.
 const hour_in_millis = 3_600_000
@@ -34,40 +35,21 @@ pub fn check(archive: [u8], log_size: Size, salvage: Bool) -> Checked fails Faul
   claim succeeds == can_add_to(archive, salvage)
   claim if succeeds { result.archive == archive and result.is_valid(log_size) }
 
-  scan = archives.scan(archive)
-  if not salvage { refuse(scan.faults) }
-  frames = scan.in_log_order()
-  ending = endings.read(frames, log_size)
-  if not salvage { refuse(ending.faults.first_items(1)) }
-  faults = scan.faults + ending.faults
-  if ending.faults.size == frames.size { refuse(faults) }
-  Checked { archive, frames, ending, faults }
+  selection = unpacking.select(archive, salvage)
+  (ending, faults) = endings.read(selection, log_size)
+  Checked { archive, frames: selection.frames, ending, faults }
 }
 
 pub spec fn Checked.is_valid(self, log_size: Int) -> Bool {
   @frames == frames_in(@archive)
     and @frames.size > 0
     and @faults.is_empty() == is_undamaged(@archive)
-    and endings.is_end_of(endings.log_of(@frames), @ending.text, log_size)
+    and endings.is_end_of(unpacking.log_of(@frames), @ending.text, log_size)
 }
 
 pub spec fn can_add_to(archive: [u8], salvage: Bool) -> Bool {
-  is_undamaged(archive) or (salvage and endings.any_unpacks(frames_in(archive)))
+  is_undamaged(archive) or (salvage and unpacking.any_unpacks(frames_in(archive)))
 }
-
-pub spec fn is_undamaged(archive: [u8]) -> Bool {
-  archives.scan(archive).faults.is_empty() and endings.all_unpack(archives.scan(archive).frames)
-}
-
-// The frames that `unpack --salvage` tries. Both cases are `in_log_order`, but a proof would have
-// to show that it returns.
-pub spec fn frames_in(archive: [u8]) -> [Frame] {
-  scan = archives.scan(archive)
-  if scan.faults.is_empty() { scan.frames } else { scan.in_log_order() }
-}
-
-// What `unpack --salvage` gives.
-pub spec fn log_in(archive: [u8]) -> [u8] { endings.log_of(frames_in(archive)) }
 
 // With `is_all_new`, nothing is skipped, and times aren't compared.
 pub fn add(checked: Checked, log: [u8], is_all_new: Bool) -> Addition {
@@ -188,8 +170,8 @@ fn count_lines(log: [u8], skipped: Size) -> Counts {
 // becomes just what it would make of the whole.
 fn extend(frames: [Frame], text: [u8]) -> List<u8> {
   require frames.size > 0
-  claim if endings.all_unpack(frames) {
-    unpacks_to(archives.scan(result), endings.log_of(frames) + text)
+  claim if unpacking.all_unpack(frames) {
+    unpacks_to(archives.scan(result), unpacking.log_of(frames) + text)
   }
 
   last = frames.size - 1
@@ -228,7 +210,7 @@ fn extend_damaged(archive: [u8], frames: [Frame], text: [u8]) -> List<u8> fails 
   spec found = frames_in(larger)
   spec kept = frames.size - 1 + Int(reopened is none)
   prove every at in 0..kept { found[at].block == frames[at].block }
-  prove every at in 0..pieces.size { endings.text_of(found[kept + at].block) == pieces[at] }
+  prove every at in 0..pieces.size { unpacking.text_of(found[kept + at].block) == pieces[at] }
   proof log_after_repacking(frames, found, kept, pieces)
   larger
 }
@@ -245,5 +227,7 @@ fn text_to_repack(last: Frame, archive_size: Size) -> List<u8>? {
 
 // Whether the archive has no faults, and its blocks unpack to this log.
 pub spec fn unpacks_to(scan: Scan, log: [u8]) -> Bool {
-  scan.faults.is_empty() and endings.all_unpack(scan.frames) and endings.log_of(scan.frames) == log
+  scan.faults.is_empty()
+    and unpacking.all_unpack(scan.frames)
+    and unpacking.log_of(scan.frames) == log
 }

@@ -1,8 +1,9 @@
+import ./blocks
 import ./generated
 
 fn ending_of(texts: [List<u8>], size: Size) -> Ending {
   archive = archives.join(texts.map(text => blocks.pack(text).block))
-  read(archives.scan(archive).frames, size)
+  read(unpacking.select(archive, salvage: false), size).0
 }
 
 fn time_on(line: [u8]) -> Stamp? { stamps.parse(line).map(found => found.0) }
@@ -43,7 +44,8 @@ test "each block that can't be unpacked is reported and left out, however far it
   forged = [each(0, 1, 40, 68), 69]
   for index in forged { packed[index] = [1, 2, 3] }
   archive = archives.join(packed)
-  frames = archives.scan(archive).frames
-  expect read(frames, 1).faults == forged.map(index => Fault.damaged(frames[index].offset, 18))
-  expect read(frames, 1000).text == "a\n".repeat(68).bytes
+  selection = unpacking.select(archive, salvage: true)
+  expect read(selection, 1).1
+    == forged.map(index => Fault.damaged(selection.frames[index].offset, 18))
+  expect read(selection, 1000).0.text == "a\n".repeat(68).bytes
 }

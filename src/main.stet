@@ -4,15 +4,15 @@ import cores
 import file_changes
 import file_details
 import io
-import parallel
 import tasks
 import xxh { Xxh64 }
 import ./additions { CannotAmend, StartsEarlier }
-import ./archives { Fault, Faults, Frame, Scan, refuse }
+import ./archives { Fault, Faults, Frame, refuse }
 import ./blocks
 import ./range_coder { Damaged }
 import ./reports
 import ./samples
+import ./unpacking { Selection }
 
 // A command can save a file under a name that's free, and `add` can replace its archive. Nothing
 // else is replaced, changed or removed.
@@ -290,7 +290,7 @@ fn add_log(log_path: Path?, archive_path: Path, is_all_new: Bool, salvage: Bool)
 // Whether that's what becomes of the archive, given the log that was read. None is for no change.
 spec fn adds_the_log(archive: [u8], larger: [u8]?, is_all_new: Bool) -> Bool {
   any io.Reader.read_all(_, _) returned log {
-    additions.is_addition(larger, additions.log_in(archive), log, is_all_new)
+    additions.is_addition(larger, unpacking.log_in(archive), log, is_all_new)
   }
 }
 
@@ -303,11 +303,11 @@ fn unpack(archive_path: Path, out: Path?, salvage: Bool) {
   }
 
   // What's unpacked is the whole frames. Without `salvage`, a fault means that nothing is.
-  claim never uses Stdout except [convert_blocks]
-  claim never uses files except [files.read, convert_blocks]
-  claim before convert_blocks(frames, _, _, _, _) {
+  claim never uses Stdout except [write_converted]
+  claim never uses files except [files.read, write_converted]
+  claim before write_converted(selection, _, _) {
     any io.read(_, _) returned archive {
-      frames == archives.scan(archive).in_log_order()
+      selection.frames == archives.scan(archive).in_log_order()
         and (salvage or archives.scan(archive).faults.is_empty())
     }
   }
@@ -315,34 +315,20 @@ fn unpack(archive_path: Path, out: Path?, salvage: Bool) {
   if out is some(path) and io.exists(path) { fail io.error(path, :exists) }
 
   archive = io.read(archive_path)
-  scan = archives.scan(archive)
-  if not salvage or scan.frames.is_empty() { refuse(scan.faults) }
-  convert_blocks(
-    scan.in_log_order(),
-    scan.faults,
-    salvage,
-    out,
-    frame => blocks.unpack(frame.block),
-  )
+  selection = unpacking.select(archive, salvage)
+  write_converted(selection, out, index => unpacking.unpack_at(selection.frames, index))
 }
 
 fn explain(archive_path: Path, options: ExplainOptions) {
-  claim before convert_blocks(frames, _, _, _, _) {
+  claim before write_converted(selection, _, _) {
     any io.read(_, _) returned archive {
-      frames == archives.scan(archive).frames and archives.scan(archive).faults.is_empty()
+      selection.frames == archives.scan(archive).frames and archives.scan(archive).faults.is_empty()
     }
   }
 
   archive = io.read(archive_path)
-  scan = archives.scan(archive)
-  refuse(scan.faults)
-  convert_blocks(
-    scan.frames,
-    scan.faults,
-    salvage: false,
-    out: none,
-    convert: frame => explain_block(frame, options),
-  )
+  selection = unpacking.select(archive, salvage: false)
+  write_converted(selection, none, index => explain_block(selection.frames[index], options))
 }
 
 fn explain_block(frame: Frame, options: ExplainOptions) -> List<u8> fails Damaged {
@@ -355,37 +341,21 @@ fn explain_block(frame: Frame, options: ExplainOptions) -> List<u8> fails Damage
   "{gap}block {frame.number} of {frame.count}: {reports.summary(contents)}".into_bytes()
 }
 
-// Converts the blocks on all cores, writes the results in order, and then fails if there are any
-// faults. With `salvage`, a block that can't be converted is left out, and is one more fault.
-fn convert_blocks(
-  frames: [Frame],
-  faults: [Fault],
-  salvage: Bool,
+// Writes what can be converted, and then fails if there are any faults. If nothing can, no file is
+// made.
+fn write_converted(
+  selection: Selection,
   out: Path?,
-  convert: pure fn(Frame) -> List<u8> fails Damaged,
+  convert: pure fn(Size) -> List<u8> fails Damaged,
 ) {
-  claim if succeeds { faults.is_empty() }
+  claim if succeeds { selection.faults.is_empty() }
 
-  var skipped = List<Fault>()
+  var faults = selection.faults
   save_new_or_print(out, add => {
-    for batch in frames.chunks(2 * cores.count()) {
-      texts = parallel.map(batch, frame => some(convert(frame)) catch _ { none })
-      for index, text in texts {
-        if text is some(converted) {
-          add(converted)
-          continue
-        }
-
-        skipped.push(batch[index].as_fault())
-        if not salvage { refuse(skipped) }
-      }
-    }
-
-    // If there was nothing to salvage, no file is made.
-    if skipped.size == frames.size { refuse(faults + skipped) }
+    faults = selection.convert_all(convert, (_, bytes) => add(bytes))
   })
 
-  refuse(faults + skipped)
+  refuse(faults)
 }
 
 fn save_new_or_print<E>(out: Path?, fill: fn(fn([u8]) fails io.Error) fails E | io.Error) {

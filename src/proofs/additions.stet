@@ -5,20 +5,22 @@ part of additions
 proof fn log_after_repacking(before: [Frame], after: [Frame], kept: Int, pieces: [[u8]]) {
   require 0 <= kept <= before.size, after.size == kept + pieces.size
   require every at in 0..kept { after[at].block == before[at].block }
-  require every at in 0..pieces.size { endings.text_of(after[kept + at].block) == pieces[at] }
+  require every at in 0..pieces.size { unpacking.text_of(after[kept + at].block) == pieces[at] }
 
-  claim endings.log_of(after) == endings.log_of(before[..kept]) + pieces.flat_map(piece => piece)
+  claim unpacking.log_of(after)
+    == unpacking.log_of(before[..kept]) + pieces.flat_map(piece => piece)
   claim if kept == before.size - 1 {
-    endings.log_of(before) == endings.log_of(before[..kept]) + endings.text_of(before[kept].block)
+    unpacking.log_of(before)
+      == unpacking.log_of(before[..kept]) + unpacking.text_of(before[kept].block)
   }
 
   prove every count in 0..=kept {
-    endings.log_of(after[..count]) == endings.log_of(before[..count])
+    unpacking.log_of(after[..count]) == unpacking.log_of(before[..count])
   }
 
   prove every count in 0..=pieces.size {
-    endings.log_of(after[..kept + count])
-      == endings.log_of(before[..kept]) + pieces[..count].flat_map(piece => piece)
+    unpacking.log_of(after[..kept + count])
+      == unpacking.log_of(before[..kept]) + pieces[..count].flat_map(piece => piece)
   }
 }
 
