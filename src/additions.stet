@@ -9,7 +9,7 @@ import ./endings { Ending }
 import ./logs { is_mid_line }
 import ./overlaps
 import ./stamps { Stamp }
-import ./unpacking { frames_in, is_undamaged, log_in }
+import ./unpacking { frames_in, is_undamaged, log_before, log_in, log_of, text_at }
 
 // A log may start this long before the archive ends, as when the clocks have gone back.
 const hour_in_millis = 3_600_000
@@ -44,7 +44,7 @@ pub spec fn Checked.is_valid(self, log_size: Int) -> Bool {
   @frames == frames_in(@archive)
     and @frames.size > 0
     and @faults.is_empty() == is_undamaged(@archive)
-    and endings.is_end_of(unpacking.log_of(@frames), @ending.text, log_size)
+    and endings.is_end_of(log_of(@frames), @ending.text, log_size)
 }
 
 pub spec fn can_add_to(archive: [u8], salvage: Bool) -> Bool {
@@ -170,8 +170,8 @@ fn count_lines(log: [u8], skipped: Size) -> Counts {
 // becomes just what it would make of the whole.
 fn extend(frames: [Frame], text: [u8]) -> List<u8> {
   require frames.size > 0
-  claim if unpacking.all_unpack(frames) {
-    unpacks_to(archives.scan(result), unpacking.log_of(frames) + text)
+  claim if unpacking.all_unpack(frames) and archives.are_joined_at_starts(frames) {
+    unpacks_to(archives.scan(result), log_of(frames) + text)
   }
 
   last = frames.size - 1
@@ -187,7 +187,10 @@ fn extend(frames: [Frame], text: [u8]) -> List<u8> {
     blocks.unpack(found[last + at].block) returns back and back == pieces[at]
   }
 
-  proof log_after_repacking(frames, found, last, pieces)
+  proof if archives.are_joined_at_starts(frames) {
+    log_after_repacking(frames, found, last, pieces)
+  }
+
   archive
 }
 
@@ -209,8 +212,8 @@ fn extend_damaged(archive: [u8], frames: [Frame], text: [u8]) -> List<u8> fails 
 
   spec found = frames_in(larger)
   spec kept = frames.size - 1 + Int(reopened is none)
-  prove every at in 0..kept { found[at].block == frames[at].block }
-  prove every at in 0..pieces.size { unpacking.text_of(found[kept + at].block) == pieces[at] }
+  prove every at in 0..kept { text_at(found, at) == text_at(frames, at) }
+  prove every at in 0..pieces.size { text_at(found, kept + at) == pieces[at] }
   proof log_after_repacking(frames, found, kept, pieces)
   larger
 }
@@ -227,7 +230,5 @@ fn text_to_repack(last: Frame, archive_size: Size) -> List<u8>? {
 
 // Whether the archive has no faults, and its blocks unpack to this log.
 pub spec fn unpacks_to(scan: Scan, log: [u8]) -> Bool {
-  scan.faults.is_empty()
-    and unpacking.all_unpack(scan.frames)
-    and unpacking.log_of(scan.frames) == log
+  scan.faults.is_empty() and unpacking.all_unpack(scan.frames) and log_of(scan.frames) == log
 }

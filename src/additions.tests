@@ -196,7 +196,8 @@ test "night after night, it's what packing the whole log gives, and a second add
 
 // What `unpack --salvage` gives.
 fn salvaged(archive: [u8]) -> List<u8> {
-  archives.scan(archive).in_log_order().flat_map(frame => blocks.unpack(frame.block) catch _ { [] })
+  frames = archives.scan(archive).in_log_order()
+  List.filled_by(frames.size, index => unpacking.unpack_at(frames, index) catch _ { [] }).flatten()
 }
 
 // Returns the damaged archive as it is after an add, which has to leave it damaged.

@@ -1,5 +1,6 @@
 // Puts new blocks at the end of a damaged archive, and leaves its damage as it is.
 import ./archives { Scan, scan }
+import ./unpacking { needs_line_end }
 
 // Returns the archive with these blocks in place of the last in its log's order. Returns none if it
 // wouldn't then be read that way.
@@ -26,6 +27,7 @@ pub fn amend(archive: [u8], blocks: [List<u8>]) -> List<u8>? {
 }
 
 // Whether no fault has gone, and these blocks have taken the place of the last in the log's order.
+// Salvage has to add an LF just where it did before.
 pub fn is_amended(before: Scan, after: Scan, blocks: [List<u8>]) -> Bool {
   (had, has) = (before.in_log_order(), after.in_log_order())
   kept = had.size - 1
@@ -33,5 +35,8 @@ pub fn is_amended(before: Scan, after: Scan, blocks: [List<u8>]) -> Bool {
     and kept >= 0
     and has.size == kept + blocks.size
     and (every at in 0..kept { has[at].block == had[at].block })
-    and every at in 0..blocks.size { has[kept + at].block == blocks[at] }
+    and (every at in 0..blocks.size { has[kept + at].block == blocks[at] })
+    and every at in 0..has.size {
+      needs_line_end(has, at) == (at < kept and needs_line_end(had, at))
+    }
 }

@@ -18,9 +18,9 @@ part orders, proofs/archives
 import crc
 import leb128
 import system
-import ./blocks
 import ./checksums { Checksums }
-import ./logs
+
+must not panic
 
 const magic = "CEL2"
 const first_magic = "CEL1"
@@ -51,13 +51,13 @@ pub fn refuse(faults: [Fault]) {
 }
 
 pub data Frame { offset: Size, end: Size, id: u32?, number: u64, count: u64, block: [u8] }
+  where offset <= end
 
 // The fault to report if the frame's block can't be unpacked.
 pub fn Frame.as_fault(self) -> Fault { :damaged(@offset, @end - @offset) }
 
 pub fn join(blocks: [List<u8>]) -> List<u8> {
   require blocks.size > 0
-  claim never panics
   claim is_archive_of(result, blocks)
 
   var id = u32(0)
@@ -174,7 +174,6 @@ pub fn begins_like_one(bytes: [u8]) -> Bool {
 pub data Scan { frames: List<Frame>, faults: List<Fault> }
 
 pub fn scan(archive: [u8]) -> Scan {
-  claim never panics
   claim terminates
 
   // With no faults, every byte is in a frame.
@@ -193,6 +192,8 @@ pub fn scan(archive: [u8]) -> Scan {
   claim if result.faults.is_empty() {
     every index in 0..result.frames.size { has_siblings(result.frames, index) }
   }
+
+  claim if result.faults.is_empty() { are_joined_at_starts(result.frames) }
 
   // Whatever else is damaged, a block is only given out from a frame that matches its checksum.
   claim every frame in result.frames { is_whole(archive, frame) }
@@ -336,6 +337,13 @@ spec fn are_adjacent(frames: [Frame]) -> Bool {
 
 spec fn are_apart(frames: [Frame]) -> Bool {
   every index in 1..frames.size { frames[index - 1].end <= frames[index].offset }
+}
+
+// Whether each archive's last frame is followed by another's first, if by any.
+pub spec fn are_joined_at_starts(frames: [Frame]) -> Bool {
+  every index in 1..frames.size {
+    frames[index - 1].number != frames[index - 1].count or frames[index].number == 1
+  }
 }
 
 spec fn are_siblings(a: Frame, b: Frame) -> Bool { a.id == b.id and a.count == b.count }

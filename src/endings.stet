@@ -3,7 +3,7 @@
 import ./archives { Fault, Faults }
 import ./overlaps
 import ./stamps { Stamp }
-import ./unpacking { Selection, all_unpack, any_unpacks, log_of }
+import ./unpacking { Selection, all_unpack, any_unpacks, log_before, log_of }
 
 pub type Ending {
   pub readonly text: List<u8> = [],  // the log's last lines
@@ -24,9 +24,9 @@ pub fn read(selection: Selection, size: Size) -> (Ending, List<Fault>) fails Fau
   faults = selection.convert_all(
     index => unpacking.unpack_at(selection.frames, index),
     (index, text) => {
-      invariant index <= frames.size and is_end_of(log_of(frames[..index]), ending.text, size)
+      invariant index <= frames.size and is_end_of(log_before(frames, index), ending.text, size)
 
-      prove text == unpacking.text_of(frames[index].block)
+      prove text == unpacking.text_at(frames, index)
       ending.text.extend(text)
       ending.shorten(size)
     },

@@ -7,12 +7,11 @@ part of archives
 // Each add gives an archive a new id, so a stretch from last night's backup looks like part of
 // another archive. It lies just where blocks are missing, though, and so it's left there.
 pub fn Scan.in_log_order(self) -> List<Frame> {
-  claim never panics
   claim terminates
   claim if @faults.is_empty() { result == @frames }
 
-  // Nothing is added but line ends, and a frame is only left out if a copy of it is kept.
-  claim every frame in result { @frames.has(frame) or frame.block == line_end }
+  // Nothing is added, and a frame is only left out if a copy of it is kept.
+  claim every frame in result { @frames.has(frame) }
   claim every frame in @frames { has_copy(result, frame.number, frame.block) }
 
   if @faults.is_empty() { return @frames }
@@ -20,37 +19,7 @@ pub fn Scan.in_log_order(self) -> List<Frame> {
   places = places_of(frames)
   var placed = List.filled_by(frames.size, index => (places[index], frames[index]))
   placed.sort_by(((place, _)) => place)
-  with_line_ends(placed.map(((_, frame)) => frame))
-}
-
-// A block of just an LF. It's written out, since proofs can't use a constant that `pack` makes.
-const line_end: List<u8> = [
-  12, 241, 245, 139, 107, 123, 111, 128, 101, 49, 174, 202, 52, 0, 253, 255, 255, 255, 255, 128, 0,
-]
-
-expect blocks.unpack(line_end) == "\n".bytes
-
-// Only the start of an archive that was joined on can finish another's last line. If a backup's
-// half-written line ran on into any other block, that would make up an event.
-fn with_line_ends(frames: [Frame]) -> List<Frame> {
-  claim every frame in result { frames.has(frame) or frame.block == line_end }
-  claim every frame in frames { result.has(frame) }
-
-  var ended = List<Frame>()
-  for index, frame in frames {
-    ended.push(frame)
-    if frames.get(index + 1) is some(next) and next.number > 1 and frame.ends_log_mid_line() {
-      ended.push(Frame { ..frame, offset: frame.end, block: line_end })
-    }
-  }
-
-  ended
-}
-
-fn Frame.ends_log_mid_line(self) -> Bool {
-  if @number != @count { return false }
-  text = blocks.unpack(@block) catch _ { return false }
-  logs.is_mid_line(text)
+  placed.map(((_, frame)) => frame)
 }
 
 // Frames are sorted by the offset where their archive was first found, and then by their number in

@@ -3,6 +3,7 @@ import cores
 import parallel
 import ./archives { Fault, Faults, Frame, refuse }
 import ./blocks
+import ./logs
 import ./range_coder { Damaged }
 
 // The frames to unpack, in their log's order, and what's wrong with the file around them.
@@ -81,9 +82,26 @@ pub fn unpack_at(frames: [Frame], index: Size) -> List<u8> fails Damaged {
   claim never panics
   claim terminates
   claim succeeds == blocks.unpack(frames[index].block) succeeds
-  claim if succeeds { result == text_of(frames[index].block) }
 
-  blocks.unpack(frames[index].block)
+  // Nothing is added to the block's text but one LF, and that only after a half-written line.
+  claim if succeeds { result == text_at(frames, index) }
+
+  var text = blocks.unpack(frames[index].block)
+  if needs_line_end(frames, index) { text.push('\n') }
+  text
+}
+
+// Only the start of an archive that was joined on can finish another's last line. If a backup's
+// half-written line ran on into any other block, that would make up an event.
+pub fn needs_line_end(frames: [Frame], index: Size) -> Bool {
+  require index < frames.size
+  claim result == is_left_half_written(frames, index)
+
+  frame = frames[index]
+  next = frames.get(index + 1) else return false
+  if frame.number != frame.count or next.number <= 1 { return false }
+  text = blocks.unpack(frame.block) catch _ { return false }
+  logs.is_mid_line(text)
 }
 
 // What `unpack --salvage` gives, for proofs.
@@ -96,7 +114,30 @@ pub spec fn frames_in(archive: [u8]) -> [Frame] {
   if scan.faults.is_empty() { scan.frames } else { scan.in_log_order() }
 }
 
-pub spec fn log_of(frames: [Frame]) -> [u8] { frames.flat_map(frame => text_of(frame.block)) }
+pub spec fn log_of(frames: [Frame]) -> [u8] { log_before(frames, frames.size) }
+
+pub spec fn log_before(frames: [Frame], end: Int) -> [u8] {
+  if end <= 0 { [] } else { log_before(frames, end - 1) + text_at(frames, end - 1) }
+}
+
+pub spec fn text_at(frames: [Frame], index: Int) -> [u8] {
+  frame = frames.get(index) else return []
+  if is_left_half_written(frames, index) {
+    text_of(frame.block) + ['\n']
+  } else {
+    text_of(frame.block)
+  }
+}
+
+// Whether an archive ends there in half a line, and what comes next isn't the start of another.
+pub spec fn is_left_half_written(frames: [Frame], index: Int) -> Bool {
+  frames.get(index) is some(frame)
+    and frame.number == frame.count
+    and text_of(frame.block).last() is some(byte)
+    and byte != '\n'
+    and frames.get(index + 1) is some(next)
+    and next.number > 1
+}
 
 pub spec fn text_of(block: [u8]) -> [u8] {
   if blocks.unpack(block) returns text { text } else { [] }

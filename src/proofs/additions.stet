@@ -4,23 +4,14 @@ part of additions
 // If the frames after those that are kept give way to others, so does their text to the others'.
 proof fn log_after_repacking(before: [Frame], after: [Frame], kept: Int, pieces: [[u8]]) {
   require 0 <= kept <= before.size, after.size == kept + pieces.size
-  require every at in 0..kept { after[at].block == before[at].block }
-  require every at in 0..pieces.size { unpacking.text_of(after[kept + at].block) == pieces[at] }
+  require every at in 0..kept { text_at(after, at) == text_at(before, at) }
+  require every at in 0..pieces.size { text_at(after, kept + at) == pieces[at] }
+  claim log_of(after) == log_before(before, kept) + pieces.flat_map(piece => piece)
 
-  claim unpacking.log_of(after)
-    == unpacking.log_of(before[..kept]) + pieces.flat_map(piece => piece)
-  claim if kept == before.size - 1 {
-    unpacking.log_of(before)
-      == unpacking.log_of(before[..kept]) + unpacking.text_of(before[kept].block)
-  }
-
-  prove every count in 0..=kept {
-    unpacking.log_of(after[..count]) == unpacking.log_of(before[..count])
-  }
-
+  prove every count in 0..=kept { log_before(after, count) == log_before(before, count) }
   prove every count in 0..=pieces.size {
-    unpacking.log_of(after[..kept + count])
-      == unpacking.log_of(before[..kept]) + pieces[..count].flat_map(piece => piece)
+    log_before(after, kept + count)
+      == log_before(before, kept) + pieces[..count].flat_map(piece => piece)
   }
 }
 
