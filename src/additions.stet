@@ -3,13 +3,13 @@ part proofs/additions
 
 import parallel
 import ./amendments
-import ./archives { Fault, Faults, Frame, Scan, refuse }
+import ./archives { Fault, Faults, Frame }
 import ./blocks
 import ./endings { Ending }
 import ./logs { is_mid_line }
 import ./overlaps
 import ./stamps { Stamp }
-import ./unpacking { frames_in, is_undamaged, log_before, log_in, log_of, text_at }
+import ./unpacking { frames_in, is_undamaged, log_before, log_in, log_of, text_at, text_of }
 
 // A log may start this long before the archive ends, as when the clocks have gone back.
 const hour_in_millis = 3_600_000
@@ -88,15 +88,8 @@ pub fn add(checked: Checked, log: [u8], is_all_new: Bool) -> Addition {
   is_same_log = first_time_in(log[..skipped]) is not none
   if not is_same_log and not is_all_new and starts_earlier(log, ending) { fail StartsEarlier {} }
 
-  gap: Str = if skipped == 0 and is_mid_line(ending.text) { "\n" } else { "" }
-  text = concat([gap, log[skipped..]])
-  larger = if checked.faults.is_empty() {
-    extend(checked.frames, text)
-  } else {
-    extend_damaged(checked.archive, checked.frames, text)
-  }
-
-  Addition { archive: larger, counts }
+  line_end: Str = if skipped == 0 and is_mid_line(ending.text) { "\n" } else { "" }
+  Addition { archive: checked.extend(concat([line_end, log[skipped..]])), counts }
 }
 
 // What adding a log makes of an archive that held this, for proofs. None is for no change.
@@ -165,57 +158,52 @@ fn count_lines(log: [u8], skipped: Size) -> Counts {
   }
 }
 
-// Returns one archive of the frames' log and then the text. Only the last block is packed again.
-// Since `pack` cuts a log from its start, and each block learns alone, an archive that it made
-// becomes just what it would make of the whole.
-fn extend(frames: [Frame], text: [u8]) -> List<u8> {
-  require frames.size > 0
-  claim if unpacking.all_unpack(frames) and archives.are_joined_at_starts(frames) {
-    unpacks_to(archives.scan(result), log_of(frames) + text)
+// Returns the archive with the text after its log. Only the last block is packed again.
+//
+// An undamaged archive becomes one archive. Since `pack` cuts a log from its start, and each block
+// learns alone, one that it made becomes just what it would make of the whole. That would hide any
+// damage, so a damaged one is amended instead.
+fn Checked.extend(self, text: [u8]) -> List<u8> fails CannotAmend {
+  proved require @is_valid(0)
+  claim if fails { not is_undamaged(@archive) }
+  claim if succeeds {
+    log_in(result) == log_in(@archive) + text and is_undamaged(result) == is_undamaged(@archive)
   }
 
-  last = frames.size - 1
-  unpacked = blocks.unpack(frames[last].block) catch _ { panic("each block has been checked") }
-  rest = concat([unpacked, text])
-  pieces = blocks.split(rest)
-  packed = frames[..last].map(frame => copy frame.block)
-    + parallel.map(pieces, piece => blocks.pack(piece).block)
-  archive = archives.join(packed)
-
-  spec found = archives.scan(archive).frames
-  prove every at in 0..pieces.size {
-    blocks.unpack(found[last + at].block) returns back and back == pieces[at]
+  last = @frames.size - 1
+  new_end = blocks_in_place_of(@frames[last], @archive.size, text)
+  spec added = new_end
+  larger = if @faults.is_empty() {
+    archives.join(@frames[..last].map(frame => copy frame.block) + new_end)
+  } else {
+    amendments.amend(@archive, new_end) else fail CannotAmend {}
   }
 
-  proof if archives.are_joined_at_starts(frames) {
-    log_after_repacking(frames, found, last, pieces)
-  }
-
-  archive
+  spec found = frames_in(larger)
+  prove found.size == last + added.size
+  prove every at in 0..last { text_at(found, at) == text_at(@frames, at) }
+  prove every at in 0..added.size { text_at(found, last + at) == text_of(added[at]) }
+  proof log_after_repacking(@frames, found, added)
+  larger
 }
 
-// Adds the text to what can be salvaged. Making one archive of that would hide the damage, so it's
-// all left where it is.
-fn extend_damaged(archive: [u8], frames: [Frame], text: [u8]) -> List<u8> fails CannotAmend {
-  proved require frames == frames_in(archive) and frames.size > 0 and not is_undamaged(archive)
-  claim if succeeds {
-    log_in(result) == log_in(archive) + text and not is_undamaged(result)
-  }
+// Returns blocks that hold what the last frame did, and then the text.
+fn blocks_in_place_of(last: Frame, archive_size: Size, text: [u8]) -> List<List<u8>> {
+  claim result.size > 0 and result.flat_map(block => text_of(block)) == text_of(last.block) + text
+  claim (every block in result { blocks.unpack(block) succeeds })
+    == blocks.unpack(last.block) succeeds
 
-  last = frames[frames.size - 1]
-  reopened = text_to_repack(last, archive.size)
+  reopened = text_to_repack(last, archive_size)
   rest = concat([reopened else [], text])
   pieces = blocks.split(rest)
   var packed = parallel.map(pieces, piece => blocks.pack(piece).block)
-  if reopened is none { packed.insert(0, copy last.block) }
-  larger = amendments.amend(archive, packed) else fail CannotAmend {}
+  prove every at in 0..pieces.size { text_of(packed[at]) == pieces[at] }
+  prove every count in 0..=pieces.size {
+    packed[..count].flat_map(block => text_of(block)) == pieces[..count].flat_map(piece => piece)
+  }
 
-  spec found = frames_in(larger)
-  spec kept = frames.size - 1 + Int(reopened is none)
-  prove every at in 0..kept { text_at(found, at) == text_at(frames, at) }
-  prove every at in 0..pieces.size { text_at(found, kept + at) == pieces[at] }
-  proof log_after_repacking(frames, found, kept, pieces)
-  larger
+  if reopened is none { packed.insert(0, copy last.block) }
+  packed
 }
 
 // Returns the last block's text, if new text belongs in that block. It doesn't if that would put it
@@ -226,9 +214,4 @@ fn text_to_repack(last: Frame, archive_size: Size) -> List<u8>? {
 
   text = blocks.unpack(last.block) catch _ { return none }
   if last.end == archive_size or is_mid_line(text) { text } else { none }
-}
-
-// Whether the archive has no faults, and its blocks unpack to this log.
-pub spec fn unpacks_to(scan: Scan, log: [u8]) -> Bool {
-  scan.faults.is_empty() and unpacking.all_unpack(scan.frames) and log_of(scan.frames) == log
 }

@@ -4,7 +4,7 @@ fn archive_of(texts: [Str]) -> List<u8> {
   archives.join(texts.map(text => blocks.pack(text).block))
 }
 
-fn extended(archive: [u8], text: Str) -> List<u8> { extend(archives.scan(archive).frames, text) }
+fn extended(archive: [u8], text: Str) -> List<u8> { check(archive, 0, salvage: false).extend(text) }
 
 fn unpacked(archive: [u8]) -> List<u8> {
   scan = archives.scan(archive)

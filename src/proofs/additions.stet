@@ -1,17 +1,21 @@
 // The lemmas that show what an archive holds after an add.
 part of additions
 
-// If the frames after those that are kept give way to others, so does their text to the others'.
-proof fn log_after_repacking(before: [Frame], after: [Frame], kept: Int, pieces: [[u8]]) {
-  require 0 <= kept <= before.size, after.size == kept + pieces.size
+// If the last frame gives way to some blocks, so does its text to theirs.
+proof fn log_after_repacking(before: [Frame], after: [Frame], new_end: [List<u8>]) {
+  spec kept = before.size - 1
+
+  require kept >= 0, after.size == kept + new_end.size
   require every at in 0..kept { text_at(after, at) == text_at(before, at) }
-  require every at in 0..pieces.size { text_at(after, kept + at) == pieces[at] }
-  claim log_of(after) == log_before(before, kept) + pieces.flat_map(piece => piece)
+  require every at in 0..new_end.size { text_at(after, kept + at) == text_of(new_end[at]) }
+
+  claim log_of(before) == log_before(before, kept) + text_of(before[kept].block)
+  claim log_of(after) == log_before(before, kept) + new_end.flat_map(block => text_of(block))
 
   prove every count in 0..=kept { log_before(after, count) == log_before(before, count) }
-  prove every count in 0..=pieces.size {
+  prove every count in 0..=new_end.size {
     log_before(after, kept + count)
-      == log_before(before, kept) + pieces[..count].flat_map(piece => piece)
+      == log_before(before, kept) + new_end[..count].flat_map(block => text_of(block))
   }
 }
 
