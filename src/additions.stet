@@ -8,6 +8,7 @@ import ./blocks
 import ./endings { Ending }
 import ./logs { is_mid_line }
 import ./overlaps
+import ./pieces
 import ./stamps { Stamp }
 import ./unpacking { frames_in, is_undamaged, log_before, log_in, log_of, text_at, text_of }
 
@@ -195,11 +196,11 @@ fn blocks_in_place_of(last: Frame, archive_size: Size, text: [u8]) -> List<List<
 
   reopened = text_to_repack(last, archive_size)
   rest = concat([reopened else [], text])
-  pieces = blocks.split(rest)
-  var packed = parallel.map(pieces, piece => blocks.pack(piece).block)
-  prove every at in 0..pieces.size { text_of(packed[at]) == pieces[at] }
-  prove every count in 0..=pieces.size {
-    packed[..count].flat_map(block => text_of(block)) == pieces[..count].flat_map(piece => piece)
+  texts = pieces.split(rest)
+  var packed = parallel.map(texts, piece => blocks.pack(piece).block)
+  prove every at in 0..texts.size { text_of(packed[at]) == texts[at] }
+  prove every count in 0..=texts.size {
+    packed[..count].flat_map(block => text_of(block)) == texts[..count].flat_map(piece => piece)
   }
 
   if reopened is none { packed.insert(0, copy last.block) }

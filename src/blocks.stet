@@ -16,20 +16,6 @@ pub const full_size = 4 << 20
 
 pub data Packed { block: List<u8>, text_size: Size, lines: Size, untimed_lines: Size }
 
-// Cuts a text into the texts of its blocks, just where `pack` cuts a log as it reads it.
-pub fn split(text: [u8]) -> List<[u8]> {
-  claim result.size > 0 and result.flat_map(piece => piece) == text
-
-  var pieces = List<[u8]>(), rest = text
-  while rest.size > full_size and rest[full_size - 1..rest.size - 1].find('\n') is some(beyond) {
-    pieces.push(rest[..full_size + beyond])
-    rest = rest[full_size + beyond..]
-  }
-
-  pieces.push(rest)
-  pieces
-}
-
 pub fn pack(text: [u8]) -> Packed {
   claim gives_back(result.block, text) and result.text_size == text.size
   claim has_rules_that_pay(result.block)

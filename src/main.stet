@@ -9,6 +9,7 @@ import xxh { Xxh64 }
 import ./additions { CannotAmend, StartsEarlier }
 import ./archives { Fault, Faults, Frame, refuse }
 import ./blocks
+import ./pieces
 import ./range_coder { Damaged }
 import ./reports
 import ./samples
@@ -171,7 +172,7 @@ fn pack_blocks(take log: io.Reader) -> (Total, u64) {
   (total, (input, hash)) = cores.fold_stream(
     (log, Xxh64()),
     (edit source) => {
-      piece = try read_block(edit source.0)
+      piece = try pieces.read(edit source.0)
       source.1.add(piece.text)
       piece
     },
@@ -190,53 +191,6 @@ fn print_untimed(lines: Size) {
     untimed = lines.with_commas()
     io.write_stdout("lines with no time like 2027-01-08T17:04:05, kept as they are: {untimed}\n")
   }
-}
-
-data Piece { offset: Size, text: List<u8> }
-
-// Returns the text of the next block, or none at the end of the log.
-fn read_block(edit reader: io.Reader) -> Piece? {
-  claim never uses files except [files.read]
-  claim reader.name == old reader.name and reader.end == old reader.end
-
-  // Each piece starts where the last one ended, and there's another until the log's last byte.
-  // A piece is full and ends with a whole line, unless the log ends there.
-  claim every file: List<u8> {
-    (log, start) = (file[..min(file.size, reader.end)], (old reader).position())
-    if succeeds and io.holds(reader.name, file) and start <= log.size {
-      start <= reader.position() <= log.size and match result {
-        some(Piece { offset, text }) => offset == start
-          and text.size > 0
-          and text == log[start..reader.position()]
-          and (reader.position() == log.size
-            or (text.size >= blocks.full_size and text.ends_with("\n")))
-        none => start == log.size
-      }
-    }
-  }
-
-  // No line starts after the piece is full, as `blocks.unpack` would refuse that.
-  claim if succeeds and result is some(Piece { text, .. }) and text.size > blocks.full_size {
-    not text[blocks.full_size - 1..text.size - 1].has('\n')
-  }
-
-  offset = reader.position()
-  var searched = blocks.full_size - 1
-  while reader.fill(searched + 1) > searched {
-    invariant reader.name == old reader.name
-      and reader.end == old reader.end
-      and reader.position() == (old reader).position()
-    invariant searched == blocks.full_size - 1
-      or (blocks.full_size <= searched <= reader.buffered().size
-        and not reader.buffered()[blocks.full_size - 1..searched].has('\n'))
-
-    searched += reader.buffered()[searched..].find_or_end('\n')
-    if searched < reader.buffered().size { break }
-  }
-
-  text = copy reader.buffered().first_items(searched + 1)
-  reader.skip(text.size)
-  if text.is_empty() { none } else { Piece { offset, text } }
 }
 
 fn add_log(log_path: Path?, archive_path: Path, is_all_new: Bool, salvage: Bool) {
