@@ -5,4 +5,4 @@ limits src/main.stet
   may read args
   may edit $2, $--out
   only src/main may use files except files.read
-  only src/main, src/pieces may use files.read
+  only src/main, src/log_files, src/pieces may use files.read

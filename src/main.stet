@@ -4,12 +4,10 @@ import cores
 import file_changes
 import file_details
 import io
-import tasks
-import xxh { Xxh64 }
 import ./additions { CannotAmend, StartsEarlier }
 import ./archives { Fault, Faults, Frame, refuse }
 import ./blocks
-import ./pieces
+import ./log_files { LogChanged, LogFile }
 import ./range_coder { Damaged }
 import ./reports
 import ./samples
@@ -80,60 +78,6 @@ ExplainOptions is cli.Cli
 
 data ArchiveExists {}
 data LogIsArchive {}
-data LogChanged {}
-
-// Gives `read` the log as it was when it was opened, or else fails. `read` has to read it all, and
-// return the hash of what it read.
-//
-// Nothing stops a logger from rewriting its file, and a size and a time don't tell that from
-// growth. So a file is read twice, and has to be the same both times.
-fn read_log<T: Owned>(path: Path?, read: fn(take io.Reader) -> (T, u64) fails io.Error) -> T {
-  {
-    (reader, first_hash) = open_log(path)
-    (contents, hash) = read(reader)
-    if first_hash is some(first) and first != hash { fail LogChanged {} }
-    contents
-  } catch io.Error { reason: :busy, .. } {
-    fail LogChanged {}  // The file became shorter.
-  }
-}
-
-// A few lines, which are enough to show that a log's end has moved.
-const tail_size = 256
-
-// Returns a reader of the log. Unless it's a stream, it's read once first, for its hash.
-fn open_log(path: Path?) -> (io.Reader, u64?) {
-  file = if path is some(named) {
-    io.open(named)
-  } else {
-    io.open_stdin() else return (io.stdin(), none)
-  }
-
-  opened = file.stat()
-
-  // A file in /proc is a stream too, whose size is given as 0.
-  if opened.kind is not :file or opened.size == 0 { return (file.into_reader(), none) }
-
-  tail_start = max(opened.size - tail_size, 0)
-  tail = file.read_exact(tail_start, opened.size - tail_start)
-  var hash = Xxh64(), size: Size = 0
-  file.read_with(max_bytes: opened.size, f: chunk => {
-    hash.add(chunk)
-    size += chunk.size
-  })
-
-  // If a rewrite kept ahead of this read, the second one would agree with it.
-  if file.stat() != opened {
-    _ = tasks.sleep(100ms)  // An append sets the file's time a moment before its size.
-    has_grown = size == opened.size
-      and size < file.size()
-      and tail is some(bytes)
-      and file.read_exact(tail_start, bytes.size) == bytes
-    if not has_grown { fail LogChanged {} }
-  }
-
-  (file.into_reader(max_bytes: size), hash.digest())
-}
 
 data Total {
   blocks: List<List<u8>> = [],
@@ -157,7 +101,7 @@ fn Total.add(edit self, packed: blocks.Packed, offset: Size) {
 fn pack(log: Path?, archive_path: Path) {
   if io.exists(archive_path) { fail ArchiveExists {} }
 
-  var total = read_log(log, (take reader) => pack_blocks(reader))
+  var total = pack_blocks(log_files.open(log))
   if total.blocks.is_empty() { total.add(blocks.pack([]), 0) }
   archive = archives.join(total.blocks)
   io.save_new(archive_path, archive)
@@ -167,24 +111,21 @@ fn pack(log: Path?, archive_path: Path) {
   print_untimed(total.untimed_lines)
 }
 
-// Returns the log's blocks, and its hash.
-fn pack_blocks(take log: io.Reader) -> (Total, u64) {
-  (total, (input, hash)) = cores.fold_stream(
-    (log, Xxh64()),
-    (edit source) => {
-      piece = try pieces.read(edit source.0)
-      source.1.add(piece.text)
-      piece
-    },
+fn pack_blocks(take log: LogFile) -> Total {
+  (total, finished) = cores.fold_stream(
+    log,
+    (edit source) => source.read_piece(),
     :in_order,
     Total {},
-    (take piece) => (blocks.pack(piece.text), piece.offset),
-    (edit sum, take next) => sum.add(next.0, next.1),
+    (take piece) => PackedPiece { offset: piece.offset, packed: blocks.pack(piece.text) },
+    (edit sum, take next) => sum.add(next.packed, next.offset),
   )
 
-  if total.text_size != input.position() { panic("the end of the log wasn't packed") }
-  (total, hash.digest())
+  if total.text_size != finished.bytes_read() { panic("the end of the log wasn't packed") }
+  total
 }
+
+data PackedPiece { offset: Size, packed: blocks.Packed }
 
 fn print_untimed(lines: Size) {
   if lines > 0 {
@@ -211,12 +152,7 @@ fn add_log(log_path: Path?, archive_path: Path, is_all_new: Bool, salvage: Bool)
     }
   }
 
-  log = read_log(log_path, (take reader) => {
-    text = reader.read_all()
-    hash = xxh.xxh64(text)
-    (text, hash)
-  })
-
+  log = log_files.read_all(log_path)
   if archives.begins_like_one(log) { fail LogIsArchive {} }
 
   seen = file_changes.snapshot(archive_path)
