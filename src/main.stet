@@ -1,16 +1,17 @@
-// The command line, and all reading and writing of files.
+// The command line, and what each command does.
 import cli
-import cores
 import file_changes
 import file_details
 import io
 import ./additions { CannotAmend, StartsEarlier }
 import ./archives { Fault, Faults, Frame, refuse }
 import ./blocks
-import ./log_files { LogChanged, LogFile }
+import ./log_files { LogChanged }
+import ./packing
 import ./range_coder { Damaged }
 import ./reports
 import ./samples
+import ./saving
 import ./unpacking { Selection }
 
 // A command can save a file under a name that's free, and `add` can replace its archive. Nothing
@@ -79,53 +80,17 @@ ExplainOptions is cli.Cli
 data ArchiveExists {}
 data LogIsArchive {}
 
-data Total {
-  blocks: List<List<u8>> = [],
-  text_size: Size = 0,
-  lines: Size = 0,
-  untimed_lines: Size = 0,
-}
-
-// Adds the block that was packed from the text at this offset in the log.
-fn Total.add(edit self, packed: blocks.Packed, offset: Size) {
-  // Blocks are packed on several cores, and this shows that none was skipped or overtaken.
-  require offset == @text_size
-  claim @blocks == old @blocks + [packed.block] and @text_size == offset + packed.text_size
-
-  @blocks.push(packed.block)
-  @text_size += packed.text_size
-  @lines += packed.lines
-  @untimed_lines += packed.untimed_lines
-}
-
 fn pack(log: Path?, archive_path: Path) {
   if io.exists(archive_path) { fail ArchiveExists {} }
 
-  var total = pack_blocks(log_files.open(log))
-  if total.blocks.is_empty() { total.add(blocks.pack([]), 0) }
+  total = packing.pack_log(log_files.open(log))
   archive = archives.join(total.blocks)
-  io.save_new(archive_path, archive)
+  saving.save_new(archive_path, archive)
 
   sizes = "{total.text_size.with_commas()} bytes packed into {archive.size.with_commas()}"
   io.write_stdout("{total.lines.with_commas()} lines, {sizes}\n")
   print_untimed(total.untimed_lines)
 }
-
-fn pack_blocks(take log: LogFile) -> Total {
-  (total, finished) = cores.fold_stream(
-    log,
-    (edit source) => source.read_piece(),
-    :in_order,
-    Total {},
-    (take piece) => PackedPiece { offset: piece.offset, packed: blocks.pack(piece.text) },
-    (edit sum, take next) => sum.add(next.packed, next.offset),
-  )
-
-  if total.text_size != finished.bytes_read() { panic("the end of the log wasn't packed") }
-  total
-}
-
-data PackedPiece { offset: Size, packed: blocks.Packed }
 
 fn print_untimed(lines: Size) {
   if lines > 0 {
@@ -162,14 +127,7 @@ fn add_log(log_path: Path?, archive_path: Path, is_all_new: Bool, salvage: Bool)
   // This comes first, since lost lines may be why the log is refused.
   report(checked.faults)
   addition = additions.add(checked, log, is_all_new)
-  if addition.archive is some(larger) {
-    // If another add has saved since the snapshot, this fails, and so keeps that one's lines.
-    seen.replace_if_unchanged(archive_path, larger)
-  } else {
-    // The add that saved these lines may have been stopped before its rename reached the card.
-    io.sync(archive_path)
-    io.sync_parent(archive_path)
-  }
+  saving.save_addition(archive_path, seen, addition.archive)
 
   counts = addition.counts
   (added, there) = (counts.added.with_commas(), counts.already_there.with_commas())
@@ -227,8 +185,8 @@ fn explain_block(frame: Frame, options: ExplainOptions) -> List<u8> fails Damage
 
   contents = blocks.decode(frame.block)
   if options.events { return reports.trace(contents).into_bytes() }
-  gap = if frame.offset == 0 { "" } else { "\n" }
-  "{gap}block {frame.number} of {frame.count}: {reports.summary(contents)}".into_bytes()
+  blank_line = if frame.offset == 0 { "" } else { "\n" }
+  "{blank_line}block {frame.number} of {frame.count}: {reports.summary(contents)}".into_bytes()
 }
 
 // Writes what can be converted, and then fails if there are any faults. If nothing can, no file is
@@ -241,23 +199,11 @@ fn write_converted(
   claim if succeeds { selection.faults.is_empty() }
 
   var faults = selection.faults
-  save_new_or_print(out, add => {
+  saving.save_new_or_print(out, add => {
     faults = selection.convert_all(convert, (_, bytes) => add(bytes))
   })
 
   refuse(faults)
-}
-
-fn save_new_or_print<E>(out: Path?, fill: fn(fn([u8]) fails io.Error) fails E | io.Error) {
-  if out is some(path) { save_new_with(path, fill) } else { io.with_stdout(fill) }
-}
-
-// Like `io.save_new`, but a piece at a time, since a log may not fit in memory.
-fn save_new_with<E>(path: Path, fill: fn(fn([u8]) fails io.Error) fails E | io.Error) {
-  only_if_new = file_changes.SaveOptions { mode: 0o666, overwrite: :nothing }
-  file_details.with_parent(path, (folder, name) => {
-    file_changes.save_many((edit batch) => batch.stage(folder, name, only_if_new, fill))
-  })
 }
 
 fn run(command: Command) {
