@@ -1,8 +1,5 @@
+import ./fixtures { archive_of, archive_of_bytes, frames_of, heating_on }
 import ./generated
-
-fn archive_of(texts: [Str]) -> List<u8> {
-  archives.join(texts.map(text => blocks.pack(text).block))
-}
 
 fn extended(archive: [u8], text: Str) -> List<u8> { check(archive, 0, salvage: false).extend(text) }
 
@@ -29,7 +26,7 @@ test "joined archives become one, so no part can be lost, repeated or moved" {
   archive = extended(joined, "d\n")
   expect unpacked(archive) == "a\nb\nc\nd\n".bytes
 
-  parts = archives.scan(archive).frames.map(frame => copy archive[frame.offset..frame.end])
+  parts = frames_of(archive)
   order = [each(0..3), each(0..3), each(0..3), each(0..3)][..each(1..=4)]
   expect archives.scan(order.flat_map(index => parts[index])).faults.is_empty()
     == (order == [0, 1, 2])
@@ -129,7 +126,8 @@ test "the times that count are the first and the last, and only if no time is sk
   expect log_after(late + early[..19], early) == late + early
 }
 
-// The ticket's rules, on the whole text. Returns none for a log that's refused.
+// A slow model of `add`, which applies the rules in NOTES.md to the whole text, and is kept apart
+// from the code. Returns none for a log that's refused.
 fn plain_add(held: [u8], log: [u8], is_all_new: Bool) -> (List<u8>, Counts)? {
   var skipped = 0
   for size in 1..=min(held.size, log.size) {
@@ -189,7 +187,7 @@ test "night after night, it's what packing the whole log gives, and a second add
     expect addition.counts == counts and (addition.archive is none) == (after == held)
     if addition.archive is some(larger) { archive = larger }
     held = after
-    expect archive == archives.join([blocks.pack(held).block])
+    expect archive == archive_of_bytes([held])
     expect add_to(archive, log, is_all_new: false).archive is none
   }
 }
@@ -241,7 +239,7 @@ test "a line is finished in the block that began it, even with damage after that
 }
 
 test "a log that reaches back across the lost lines is too early, and a later one isn't" {
-  days = ["07", "08", "09", "10"].map(day => "2027-01-{day}T06:00:00 heating on\n")
+  days = [7, 8, 9, 10].map(day => heating_on([day]))
   archive = with_flipped_block(archive_of([days[0], days[1], days[2]]), 1)
   expect after_salvage_add(archive, days[each(0, 1)..].join("")) fails StartsEarlier {}
   expect salvaged(after_salvage_add(archive, days[each(2, 3)..].join("")))
@@ -283,7 +281,7 @@ test "whatever befalls the card, salvage gives what it gave and then what's new,
   nights: HardNights,
 ) {
   text = generated.log_text(lines)
-  texts = ["a\n", "b\n", "c\n", "d\n", "9999-01-01T00:00:00 e\n"]
+  texts: List<Text> = ["a\n", "b\n", "c\n", "d\n", "9999-01-01T00:00:00 e\n"]
   var archive = archive_of(texts[..block_count]), written = 0
   for (mishap, night) in nights {
     archive = mishap.strike(archive)
@@ -315,11 +313,6 @@ test "whatever befalls the card, salvage gives what it gave and then what's new,
 type Day = Int where 1 <= it <= 9
 type DayCount = Int where 0 <= it <= 9
 
-// Each day's event is different, and comes a day after the last.
-fn days_of_log(first: Size, count: Size) -> Text {
-  List.filled_by(count, day => "2027-01-{(first + day).zero_pad(2)}T06:00:00 heating on\n").join("")
-}
-
 table Heading | text: Str {
   no_heading  | ""
   blank       | "\n"
@@ -333,8 +326,9 @@ test "whatever a night's run caught of the next log, an old log's events aren't 
   count: DayCount,
   is_damaged: Bool,
 ) {
-  blocks = [heading.text + days_of_log(1, 4), days_of_log(5, 3), days_of_log(8, 3)]
-  (next, old_log) = (heading.text + days_of_log(11, 1), heading.text + days_of_log(first, count))
+  blocks = [heading.text + heating_on([1, 2, 3, 4]), heating_on([5, 6, 7]), heating_on([8, 9, 10])]
+  next = heading.text + heating_on([11])
+  old_log = heading.text + heating_on(List.filled_by(count, day => first + day))
   for caught in 0..=next.size {
     var archive = archive_of([blocks[0], blocks[1], blocks[2] + next[..caught]])
     if is_damaged { archive = with_flipped_block(archive, 1) }
@@ -359,7 +353,8 @@ test "whatever the card has been through, a flipped bit that costs lines changes
   is_added_to: Bool,
   bit: u8,
 ) {
-  var archive = archive_of(["a\n", "b\n", "c\n", "d\n", "e\n"][..block_count])
+  texts: List<Text> = ["a\n", "b\n", "c\n", "d\n", "e\n"]
+  var archive = archive_of(texts[..block_count])
   for mishap in mishaps { archive = mishap.strike(archive) }
   if is_added_to and check(archive, 2, salvage: true) returns checked {
     archive = add(checked, "f\n", is_all_new: true).archive else panic("the line is new")

@@ -142,10 +142,10 @@ type BlockCount = Int where 1 <= it <= 8
 
 // How the archive was on some night. Until an add, it may have been older or in two parts.
 type Shape = one_archive | first_version | joined_after(BlockCount)
-data Night { shape: Shape, blocks: BlockCount, last_block_size: u8 }
+data Backup { shape: Shape, blocks: BlockCount, last_block_size: u8 }
 
 // Each block repeats its index. All but the last are the same on every night.
-fn Night.archive(self) -> List<u8> {
+fn Backup.archive(self) -> List<u8> {
   var blocks = List.filled_by(@blocks, index => List.filled(400, u8(index)))
   blocks[@blocks - 1].truncate(100 + Int(@last_block_size))
   match @shape {
@@ -162,17 +162,17 @@ fn Night.archive(self) -> List<u8> {
   }
 }
 
-// A stretch of that night's file, in sectors of 100 bytes, is written back where it was.
-data Patch { night: Night, sector: u8, sectors: u8 }
+// A stretch of a backup, in sectors of 100 bytes, is written back where it was.
+data Patch { backup: Backup, sector: u8, sectors: u8 }
 
 test "whichever stretches are from whichever nights, the blocks that are left stay in order" (
   patches: List<Patch>,
   is_joined_to_others: Bool,
 ) {
-  var archive = Night { shape: :one_archive, blocks: 8, last_block_size: 255 }.archive()
+  var archive = Backup { shape: :one_archive, blocks: 8, last_block_size: 255 }.archive()
   other = if is_joined_to_others { framed(["one", "two"]) } else { [] }
   for patch in patches {
-    backup = patch.night.archive()
+    backup = patch.backup.archive()
     start = backup.size / 100 * patch.sector / 256 * 100
     stretch = backup[start..].first_items(Int(patch.sectors % 16) * 100)
     archive[start..start + stretch.size].copy_from(stretch)

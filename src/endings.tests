@@ -1,8 +1,9 @@
 import ./blocks
+import ./fixtures { archive_of_bytes }
 import ./generated
 
 fn ending_of(texts: [List<u8>], size: Size) -> Ending {
-  archive = archives.join(texts.map(text => blocks.pack(text).block))
+  archive = archive_of_bytes(texts)
   read(unpacking.select(archive, salvage: false), size).0
 }
 

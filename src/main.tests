@@ -5,6 +5,8 @@ import server/scenarios {
 }
 import sim
 import tasks
+import ./blocks
+import ./fixtures { archive_of, archive_of_bytes, frames_of, heating_on }
 
 const evening = """
   2027-01-08T17:04:05 front_door open
@@ -188,7 +190,7 @@ test "explain shows the sample household's timers and habits" with scenarios {
 
 test "salvage gives back the blocks that are whole, and still reports the damage" with scenarios {
   with_tool(() => {
-    var archive = archives.join(["a\n", "b\n", "c\n"].map(text => blocks.pack(text).block))
+    var archive = archive_of(["a\n", "b\n", "c\n"])
     second = archive.size / 3
     archive[second + 10] ^= 1
     write_file("bad.cel", archive)
@@ -202,7 +204,7 @@ test "salvage gives back the blocks that are whole, and still reports the damage
 
 test "salvage gives no event twice after a `cat` that was cut short and run again" with scenarios {
   with_tool(() => {
-    added = archives.join(["a\n", "b\n", "c\n"].map(text => blocks.pack(text).block))
+    added = archive_of(["a\n", "b\n", "c\n"])
     write_file("all.cel", concat([bytes_of("log.cel"), added[..added.size / 2], added]))
     torn = bytes_of("log.cel").size + added.size / 3
     refusal = damage(torn, added.size / 2 - added.size / 3)
@@ -274,7 +276,7 @@ fn Remnant.line(self) -> Text { "{if @is_second_log { "b" } else { "a" }}{@index
 
 fn Remnant.bytes(self) -> List<u8> {
   texts = List.filled_by(4, index => Remnant { ..self, index }.line())
-  archive = archives.join(texts.map(text => blocks.pack(text).block))
+  archive = archive_of(texts)
   frame = archives.scan(archive).frames[@index]
   copy archive[frame.offset..frame.end - 5 * Int(@is_torn)]
 }
@@ -323,9 +325,8 @@ test "however blocks are lost, repeated or moved, salvage gives each once, and i
 
 test "what's left of two joined archives isn't taken for one" with scenarios {
   with_tool(() => {
-    block = blocks.pack("a\n").block
-    first = archives.join(List.filled(each(2, 41), block))
-    second = archives.join(["b\n", "c\n"].map(text => blocks.pack(text).block))
+    first = archive_of(List.filled(each(2, 41), "a\n"))
+    second = archive_of(["b\n", "c\n"])
     cut = archives.scan(first).frames[0].end
     write_file("bad.cel", first[..cut] + second[archives.scan(second).frames[0].end..])
     refusal = failure(1, "the block at byte {cut} is damaged or missing")
@@ -338,7 +339,7 @@ test "what's left of two joined archives isn't taken for one" with scenarios {
 test "blocks are written in order, however many batches they take" with scenarios {
   with_tool(() => {
     lines = List.filled_by(70, number => "{number}\n")
-    write_file("long.cel", archives.join(lines.map(line => blocks.pack(line).block)))
+    write_file("long.cel", archive_of(lines))
     expect run_command("unpack long.cel") == CommandResult { stdout: lines.join("") }
   })
 }
@@ -530,17 +531,24 @@ test "an add and another command act as if one ran after the other, or one gives
   })
 }
 
+// Adds three lines to log.cel at once, while the disk fails. Returns what `unpack` then gives.
+fn check_three_adds_at_once(options: Str) -> CommandResult {
+  lines = ["a", "b", "c"].map(name => "2027-01-09T06:00:00 {name} on\n")
+  ended =
+    simulate(() => tasks.map(lines, line => run_command("add - log.cel{options}", input: line)))
+  unpacked = run_command("unpack log.cel{options}")
+  log = unpacked.stdout
+  expect log.starts_with(evening)
+  expect log.size == evening.size + lines.filter(line => log.contains(line)).join("").size
+  for index, line in lines {
+    if ended[index].exit_code == 0 { expect log.contains(line) }
+  }
+
+  unpacked
+}
+
 test "of three adds at once, each that succeeds keeps its line, whatever fails" with scenarios {
-  with_tool(() => {
-    lines = ["a", "b", "c"].map(name => "2027-01-09T06:00:00 {name} on\n")
-    ended = simulate(() => tasks.map(lines, line => run_command("add - log.cel", input: line)))
-    log = run_command("unpack log.cel").stdout
-    expect log.starts_with(evening)
-    expect log.size == evening.size + lines.filter(line => log.contains(line)).join("").size
-    for index, line in lines {
-      if ended[index].exit_code == 0 { expect log.contains(line) }
-    }
-  })
+  with_tool(() => { expect check_three_adds_at_once("").stderr == "" })
 }
 
 test "add --salvage adds, skips and refuses as add does" with scenarios {
@@ -655,16 +663,7 @@ test "whatever fails, a damaged archive gets all of the new lines or none" with 
 test "of three adds at once to a damaged archive, each that succeeds keeps its line"
     with scenarios {
   with_damage(() => {
-    lines = ["a", "b", "c"].map(name => "2027-01-09T06:00:00 {name} on\n")
-    ended =
-      simulate(() => tasks.map(lines, line => run_command("add - log.cel --salvage", input: line)))
-    salvaged = run_command("unpack log.cel --salvage")
-    log = salvaged.stdout
-    expect log.starts_with(evening) and salvaged.stderr == lost_start()
-    expect log.size == evening.size + lines.filter(line => log.contains(line)).join("").size
-    for index, line in lines {
-      if ended[index].exit_code == 0 { expect log.contains(line) }
-    }
+    expect check_three_adds_at_once(" --salvage").stderr == lost_start()
   })
 }
 
@@ -817,14 +816,10 @@ test "a heading or half a line is skipped, and the hour rule still applies" with
   })
 }
 
-fn heating_on(days: [Int]) -> Text {
-  days.map(day => "2027-01-0{day}T06:00:00 heating on\n").join("")
-}
-
 test "a block from yesterday's backup keeps its place, and add finds what's already there"
     with scenarios {
   with_tool(() => {
-    backup = archives.join([1, 2, 3, 4, 5].map(day => blocks.pack(heating_on([day])).block))
+    backup = archive_of([1, 2, 3, 4, 5].map(day => heating_on([day])))
     write_file("home.cel", backup)
     expect run_command("add - home.cel", input: heating_on([6])) == added(1, 0)
 
@@ -849,11 +844,11 @@ test "a block from yesterday's backup keeps its place, and add finds what's alre
 test "a backup's half-written last line doesn't run on into a later block" with scenarios {
   with_tool(() => {
     texts = [1, 2, 3, 4].map(day => heating_on([day]))
-    home = archives.join(texts.map(text => blocks.pack(text).block))
+    home = archive_of(texts)
     frames = archives.scan(home).frames
     (count, caught) = (each(1..=3), texts[0].size - each(0, 1, 2, 20))
     last = texts[count - 1][..caught]
-    backup = archives.join((texts[..count - 1] + [last]).map(text => blocks.pack(text).block))
+    backup = archive_of(texts[..count - 1] + [last])
 
     // The patch holds the backup's last block.
     start = frames[count - 1].offset
@@ -872,7 +867,7 @@ test "damage that spreads to the next block is reported as more bytes skipped" w
     logs = [0, 1, 2, 3].map(
       day => samples.day_of_log(day) + samples.day_of_log(day + 4) + minutes(0, 99)
     )
-    var archive = archives.join(logs.map(text => blocks.pack(text).block))
+    var archive = archive_of_bytes(logs)
     spans = archives.scan(archive).frames.map(frame => (frame.offset, frame.end))
     for (_, end) in spans[1..] {
       archive[end - 9] ^= 1

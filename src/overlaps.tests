@@ -1,4 +1,4 @@
-// The ticket's words, tried at each size.
+// A slow model, which tries the rule in NOTES.md on what `add` skips at each size.
 fn plain_longest(held: [u8], log: [u8]) -> Size {
   for size in reverse 1..=min(held.size, log.size) {
     start = held.size - size
