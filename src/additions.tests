@@ -1,3 +1,4 @@
+import ./damage { Mishap, forged_archive, with_flipped_block }
 import ./fixtures { archive_of, archive_of_bytes, frames_of, heating_on }
 import ./generated
 
@@ -46,7 +47,7 @@ test "an older archive's blocks are kept as they are, but for the last" {
 }
 
 test "damage is refused, or with salvage is listed, unless there's no block left" {
-  (good, forged) = (archive_of(["a\n"]), archives.join([[1, 2, 3]]))
+  (good, forged) = (archive_of(["a\n"]), forged_archive())
   at_start: List<Fault> = [:damaged(0, forged.size)]
   expect check(forged + forged + good, 9, salvage: false) fails Faults { all } and all == at_start
   expect check(forged, 9, each(false, true)) fails Faults { all } and all == at_start
@@ -206,12 +207,6 @@ fn after_salvage_add(archive: [u8], log: [u8], is_all_new: Bool = false) -> List
   after
 }
 
-fn with_flipped_block(archive: [u8], index: Size) -> List<u8> {
-  var flipped = copy archive
-  flipped[archives.scan(archive).frames[index].end - 5] ^= 1
-  flipped
-}
-
 fn texts_in(archive: [u8]) -> List<Text> {
   archives.scan(archive).in_log_order().map(frame => blocks.unpack(frame.block).utf8_lossy())
 }
@@ -244,32 +239,6 @@ test "a log that reaches back across the lost lines is too early, and a later on
   expect after_salvage_add(archive, days[each(0, 1)..].join("")) fails StartsEarlier {}
   expect salvaged(after_salvage_add(archive, days[each(2, 3)..].join("")))
     == concat([days[0], days[2], days[3]])
-}
-
-// What can happen to the card, at some 65,536th of the way through the file.
-type Mishap =
-  | flip(place: u16, bit: u8)
-  | cut_end(size: u8)
-  | repeat_from(place: u16)
-  | swap_at(place: u16)
-  | join_forged
-  | nothing
-
-fn Mishap.strike(self, archive: [u8]) -> List<u8> {
-  var struck = copy archive
-  match self {
-    :flip(place, bit) => struck[archive.size * place / 65_536] ^= u8(1) << (bit % 8)
-    :cut_end(size) => struck.truncate(max(archive.size - size % 64, 1))
-    :repeat_from(place) => struck.extend(archive[archive.size * place / 65_536..])
-    :swap_at(place) => {
-      at = archive.size * place / 65_536
-      struck = concat([archive[at..], archive[..at]])
-    }
-    :join_forged => struck.extend(archives.join([[1, 2, 3]]))
-    :nothing => {}
-  }
-
-  struck
 }
 
 type BlockCount = Int where 1 <= it <= 5
@@ -374,7 +343,7 @@ test "whatever the card has been through, a flipped bit that costs lines changes
 }
 
 test "a flip in a forged block keeps each line of an archive that was joined twice" {
-  (twice, forged) = (archive_of(["a\n", "b\n"]).repeat(2), archives.join([[1, 2, 3]]))
+  (twice, forged) = (archive_of(["a\n", "b\n"]).repeat(2), forged_archive())
   expect salvaged(twice + forged) == "a\nb\na\nb\n".bytes
   expect salvaged(twice + with_flipped_block(forged, 0)) == "a\nb\n".bytes
 }

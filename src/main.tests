@@ -5,7 +5,7 @@ import server/scenarios {
 }
 import sim
 import tasks
-import ./blocks
+import ./damage { Fates, Mishap, archive_after, forged_archive, with_flipped_block }
 import ./fixtures { archive_of, archive_of_bytes, frames_of, heating_on }
 
 const evening = """
@@ -31,7 +31,7 @@ fn failure(exit_code: Int, message: Str) -> CommandResult {
   CommandResult { exit_code, stderr: "celog: {message}\n" }
 }
 
-fn damage(offset: Int, skipped: Int) -> CommandResult {
+fn damaged_at(offset: Int, skipped: Int) -> CommandResult {
   failure(1, "the block at byte {offset} is damaged or missing ({skipped} bytes skipped)")
 }
 
@@ -131,13 +131,13 @@ test "a damaged archive gives no events" with scenarios {
     var archive = bytes_of("log.cel")
     archive[20] ^= 1
     write_file("bad.cel", archive)
-    expect run_command("unpack bad.cel -o back") == damage(0, archive.size)
+    expect run_command("unpack bad.cel -o back") == damaged_at(0, archive.size)
     expect read_file("back") is none
 
-    write_file("forged.cel", archives.join([[1, 2, 3]]))
+    write_file("forged.cel", forged_archive())
     expect run_command(
       each("unpack forged.cel", "explain forged.cel", "explain forged.cel --events")
-    ) == damage(0, bytes_of("forged.cel").size)
+    ) == damaged_at(0, bytes_of("forged.cel").size)
     expect run_command("unpack log") == failure(1, "this isn't an archive, or its start is damaged")
   })
 }
@@ -194,7 +194,7 @@ test "salvage gives back the blocks that are whole, and still reports the damage
     second = archive.size / 3
     archive[second + 10] ^= 1
     write_file("bad.cel", archive)
-    refusal = damage(second, archive.size / 3)
+    refusal = damaged_at(second, archive.size / 3)
     expect run_command("unpack bad.cel") == refusal
     expect run_command("explain bad.cel") == refusal
     expect run_command("unpack bad.cel --salvage") == CommandResult { ..refusal, stdout: "a\nc\n" }
@@ -207,7 +207,7 @@ test "salvage gives no event twice after a `cat` that was cut short and run agai
     added = archive_of(["a\n", "b\n", "c\n"])
     write_file("all.cel", concat([bytes_of("log.cel"), added[..added.size / 2], added]))
     torn = bytes_of("log.cel").size + added.size / 3
-    refusal = damage(torn, added.size / 2 - added.size / 3)
+    refusal = damaged_at(torn, added.size / 2 - added.size / 3)
     expect run_command("unpack all.cel --salvage")
       == CommandResult { ..refusal, stdout: evening + "a\nb\nc\n" }
   })
@@ -215,9 +215,9 @@ test "salvage gives no event twice after a `cat` that was cut short and run agai
 
 test "salvage goes on past a block that matches its checksum and can't be decoded" with scenarios {
   with_tool(() => {
-    (good, forged) = (bytes_of("log.cel"), archives.join([[1, 2, 3]]))
+    (good, forged) = (bytes_of("log.cel"), forged_archive())
     write_file("bad.cel", concat([good, forged, good]))
-    refusal = damage(good.size, forged.size)
+    refusal = damaged_at(good.size, forged.size)
     expect run_command("unpack bad.cel --salvage -o back") == refusal
     expect read_file("back") == evening + evening
     expect run_command("unpack bad.cel -o new") == refusal
@@ -227,30 +227,6 @@ test "salvage goes on past a block that matches its checksum and can't be decode
     expect run_command("unpack forged.cel --salvage -o new").exit_code == 1
     expect read_file("new") is none
   })
-}
-
-type Fate = whole | flipped | cut | undecodable
-type Fates = List<Fate> where 1 <= it.size <= 20
-
-// Returns an archive whose blocks each hold their index, and have met these fates.
-fn archive_after(fates: Fates) -> List<u8> {
-  var packed = List.filled_by(fates.size, index => blocks.pack("{index}\n").block)
-  for index, fate in fates {
-    if fate is :undecodable { packed[index].push(0) }
-  }
-
-  archive = archives.join(packed)
-  var left = List<u8>()
-  for index, frame in archives.scan(archive).frames {
-    left.extend(archive[frame.offset..frame.end])
-    match fates[index] {
-      :flipped => left[left.size - 9] ^= 1
-      :cut => left.truncate(left.size - 9)
-      :whole | :undecodable => {}
-    }
-  }
-
-  left
 }
 
 test "whatever is wrong with the others, salvage gives each good block" (fates: Fates)
@@ -269,6 +245,8 @@ test "whatever is wrong with the others, salvage gives each good block" (fates: 
 }
 
 type BlockIndex = Int where 0 <= it < 4
+
+// One frame of either of two logs' archives.
 data Remnant { is_second_log: Bool, index: BlockIndex, is_torn: Bool }
 type Remnants = List<Remnant> where it.size <= 12
 
@@ -276,9 +254,8 @@ fn Remnant.line(self) -> Text { "{if @is_second_log { "b" } else { "a" }}{@index
 
 fn Remnant.bytes(self) -> List<u8> {
   texts = List.filled_by(4, index => Remnant { ..self, index }.line())
-  archive = archive_of(texts)
-  frame = archives.scan(archive).frames[@index]
-  copy archive[frame.offset..frame.end - 5 * Int(@is_torn)]
+  mishap: Mishap = if @is_torn { :cut_end(5) } else { :nothing }
+  mishap.strike(frames_of(archive_of(texts))[@index])
 }
 
 // Whether one log's blocks are in order, and some lie just where the other's are missing.
@@ -570,8 +547,8 @@ test "add --salvage adds, skips and refuses as add does" with scenarios {
     before = all_files()
     expect run_command("add grown.log home.log --salvage")
       == failure(1, "this isn't an archive, or its start is damaged")
-    expect run_command("add grown.log wreck.cel --salvage") == damage(0, 22)
-    expect run_command("unpack wreck.cel --salvage") == damage(0, 22)
+    expect run_command("add grown.log wreck.cel --salvage") == damaged_at(0, 22)
+    expect run_command("unpack wreck.cel --salvage") == damaged_at(0, 22)
     expect run_command("add grown.log missing.cel --salvage")
       == failure(2, "\"missing.cel\": no such file or folder")
     expect all_files() == before
@@ -614,7 +591,7 @@ test "add --salvage adds after any block that's left, and the damage is still re
   })
 }
 
-fn lost_start() -> Text { damage(0, archive_after([:flipped]).size).stderr }
+fn lost_start() -> Text { damaged_at(0, archive_after([:flipped]).size).stderr }
 
 // Like `with_tool`, but the archive has a damaged block before the evening's.
 fn with_damage(scene: fn()) {
@@ -870,7 +847,7 @@ test "damage that spreads to the next block is reported as more bytes skipped" w
     var archive = archive_of_bytes(logs)
     spans = archives.scan(archive).frames.map(frame => (frame.offset, frame.end))
     for (_, end) in spans[1..] {
-      archive[end - 9] ^= 1
+      archive = with_flipped_block(archive, 1)
       write_file("bad.cel", archive)
       start = spans[1].0
       skipped = "{(end - start) / 1000},{((end - start) % 1000).zero_pad(3)} bytes skipped"
