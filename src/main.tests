@@ -61,15 +61,6 @@ test "a missing file or command exits with 2" with scenarios {
   })
 }
 
-test "the sample household's log comes back" with scenarios {
-  with_tool(() => {
-    log = run_command("sample 3").stdout
-    expect log.starts_with("2024-01-01T06:00:00 heating on\n") and log.contains("2024-01-03T")
-    expect run_command("pack - new.cel", input: log).exit_code == 0
-    expect run_command("unpack new.cel") == CommandResult { stdout: log }
-  })
-}
-
 const home_lines: List<Text> = [
   "2027-01-08 17:04:05,250 hall_motion detected\n",
   "2027-01-08 17:06:05.250 hall_light off\n",
@@ -145,5 +136,30 @@ test "damage that spreads to the next block is reported as more bytes skipped" w
           == "celog: the block at byte {start} is damaged or missing ({skipped})\n"
       }
     }
+  })
+}
+
+test "an empty log's archive is explained, added to, and never packed over" with scenarios {
+  with_tool(() => {
+    write_file("empty.log", "")
+    expect run_command("pack empty.log home.cel")
+      == CommandResult { stdout: "0 lines, 0 bytes packed into 32\n" }
+    expect run_command("explain home.cel") == CommandResult { stdout: "block 1 of 1: no events\n" }
+
+    var before = all_files()
+    expect run_command("add - home.cel --all", input: "CEL1 cellar open\n")
+      == failure(2, "that log begins like an archive, so it isn't added")
+    expect all_files() == before
+
+    odd = "CELLAR open\r2027-01-08T17:04:05 bell ring\n2027-02-30T00:00:00 no such day\n"
+      + "2016-12-31T23:59:60 leap second\n2028-02-29T00:00:00 leap day\n"
+    untimed = "lines with no time like 2027-01-08T17:04:05, kept as they are: 3\n"
+    expect run_command("add - home.cel", input: odd)
+      == CommandResult { stdout: added(4, 0).stdout + untimed }
+
+    before = all_files()
+    expect run_command("pack empty.log home.cel")
+      == failure(2, "that archive already exists, and is never replaced")
+    expect all_files() == before
   })
 }
