@@ -1,6 +1,7 @@
 #!/bin/sh
 # Adds to archives on a real disk: at the edge of a block, through links, and many at once.
 set -eu
+. "$(dirname "$0")/helpers.sh"
 
 printf '2027-01-08T17:04:05 hall_light on\n2027-01-08T17:06:05 hall_light off\n' > log
 "$PROGRAM" pack log log.cel
@@ -40,8 +41,7 @@ before=$(stat -c '%i %y' card/home.cel)
 cp log.cel raced.cel
 for number in $(seq 20); do
   {
-    code=0
-    echo "bell $number" | "$PROGRAM" add - raced.cel || code=$?
+    run_for_code sh -c "echo bell $number | \"\$PROGRAM\" add - raced.cel"
     [ "$code" = 2 ] || echo "bell $number" >> succeeded
   } &
 done

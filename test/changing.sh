@@ -1,6 +1,7 @@
 #!/bin/sh
 # Changes a log on a real disk while it's being packed, by its name and as standard input.
 set -eu
+. "$(dirname "$0")/helpers.sh"
 
 "$PROGRAM" sample 3650 > opened
 "$PROGRAM" sample 3652 > grown
@@ -15,8 +16,7 @@ pack_during() {
   packing=$!
   while awk '/^rchar/ { exit $2 > 4000000 }' "/proc/$packing/io"; do sleep 0.01; done
   eval "$2"
-  code=0
-  wait "$packing" || code=$?
+  run_for_code wait "$packing"
 }
 
 expect_as_opened() {
@@ -27,7 +27,7 @@ expect_as_opened() {
 for name in log -; do
   pack_during "$name" 'cat trimmed > log'
   if [ "$code" = 2 ]; then
-    grep -q 'changed' err
+    expect_text err changed
     [ ! -e log.cel ]
   else
     expect_as_opened

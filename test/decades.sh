@@ -1,6 +1,7 @@
 #!/bin/sh
 # Packs thirty years of the sample household, or 3 million events, adds to them and gets them back.
 set -eu
+. "$(dirname "$0")/helpers.sh"
 
 # Runs a command, and prints the milliseconds of processor time that it took.
 processor_time() {
@@ -29,10 +30,9 @@ done
 
 # Damage in the middle is reported, and salvage loses just one block of about 4 MiB.
 printf 'damage' | dd of=added.cel bs=1 seek=1000000 conv=notrunc 2> /dev/null
-code=0
-"$PROGRAM" unpack added.cel --salvage -o salvaged 2> err || code=$?
-[ "$code" = 1 ]
-grep -q 'is damaged' err
+expect_exit 1 "$PROGRAM" unpack added.cel --salvage -o salvaged
+expect_text err "is damaged"
+mv err first_warning
 lost=$(($(wc -c < log) - $(wc -c < salvaged)))
 [ "$lost" -ge 4194304 ]
 [ "$lost" -lt 4194400 ]
@@ -48,18 +48,14 @@ head -c 10000 later > half
 for name in half later; do
   adding=$(processor_time "$PROGRAM" add "$name" added.cel --salvage 2> warned)
   echo "adding $name to a damaged archive took $adding ms"
-  cmp warned err
+  cmp warned first_warning
   [ $((adding * 5)) -lt "$packing" ]
 done
 
-code=0
-"$PROGRAM" unpack added.cel --salvage -o more 2> warned || code=$?
-[ "$code" = 1 ]
-cmp warned err
+expect_exit 1 "$PROGRAM" unpack added.cel --salvage -o more
+cmp err first_warning
 cat salvaged later | cmp - more
 
 # The whole log reaches back across the lost lines, so it's too early.
-code=0
-"$PROGRAM" add log added.cel --salvage 2> err || code=$?
-[ "$code" = 2 ]
-grep -q 'earlier' err
+expect_exit 2 "$PROGRAM" add log added.cel --salvage
+expect_text err earlier

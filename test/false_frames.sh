@@ -1,6 +1,7 @@
 #!/bin/sh
 # Salvages an archive from behind two million false frames, each of which says that it holds 8 MiB.
 set -eu
+. "$(dirname "$0")/helpers.sh"
 
 printf 'CEL1\001\001\200\200\200\004' > false
 for _ in $(seq 21); do
@@ -11,7 +12,5 @@ done
 "$PROGRAM" sample 3 > log
 "$PROGRAM" pack log log.cel
 cat false log.cel > forged.cel
-code=0
-timeout 30 "$PROGRAM" unpack forged.cel --salvage > salvaged || code=$?
-[ "$code" = 1 ] || { echo "expected exit code 1, but got $code"; exit 1; }
-cmp salvaged log
+expect_exit 1 timeout 30 "$PROGRAM" unpack forged.cel --salvage
+cmp out log

@@ -1,0 +1,22 @@
+# Checks that the scripts share. It has no #! line, so it isn't run as a test.
+
+# Runs a command that may fail, and sets $code to its exit code.
+run_for_code() {
+  code=0
+  "$@" || code=$?
+}
+
+# Runs a command, saves what it prints in the files out and err, and checks its exit code.
+expect_exit() {
+  expected_code=$1
+  shift
+  run_for_code "$@" > out 2> err
+  if [ "$code" != "$expected_code" ]; then
+    echo "$*: expected exit code $expected_code, but got $code: $(cat err)"
+    exit 1
+  fi
+}
+
+expect_text() {
+  grep -qF -- "$2" "$1" || { echo "expected '$2' in $1, but got: $(cat "$1")"; exit 1; }
+}
