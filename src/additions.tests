@@ -1,5 +1,6 @@
 import ./damage { Mishap, forged_archive, with_flipped_block }
 import ./fixtures { archive_of, archive_of_bytes, frames_of, heating_on }
+import ./formats { cel1_pairings_first, cel2_pairings_first }
 import ./generated
 
 fn extended(archive: [u8], text: Str) -> List<u8> { check(archive, 0, salvage: false).extend(text) }
@@ -33,11 +34,8 @@ test "joined archives become one, so no part can be lost, repeated or moved" {
     == (order == [0, 1, 2])
 }
 
-const four_weeks: [u8] = embed "../test/four_weeks.cel"
-const pairings_first: [u8] = embed "../test/pairings_first.cel"
-
-test "an older archive's blocks are kept as they are, but for the last" {
-  joined = concat([pairings_first, four_weeks, four_weeks])
+test "pairings_first blocks are kept as they are, but for the last" {
+  joined = concat([cel2_pairings_first, cel1_pairings_first, cel1_pairings_first])
   archive = extended(joined, "new\n")
   expect unpacked(archive) == concat([unpacked(joined), "new\n"])
 

@@ -1,4 +1,4 @@
-import ./archives { blocks_of, first_version_frame, framed }
+import ./archives { blocks_of, cel1_frame, framed }
 
 fn amended(archive: [u8], blocks: [Str]) -> List<u8>? {
   amend(archive, blocks.map(block => copy block.bytes))
@@ -55,10 +55,9 @@ test "an earlier archive that's just like the last is left alone" {
     == ["one", "two", "one", "twos"]
 }
 
-test "the first version's last frame is replaced by one that still follows the others" {
-  start = concat(["damage", first_version_frame(1, 2, "a")])
-  expect amended(start + first_version_frame(2, 2, "b"), ["bc"])
-    == start + first_version_frame(2, 2, "bc")
+test "a last CEL1 frame is replaced by one that still follows the others" {
+  start = concat(["damage", cel1_frame(1, 2, "a")])
+  expect amended(start + cel1_frame(2, 2, "b"), ["bc"]) == start + cel1_frame(2, 2, "bc")
 }
 
 test "nothing is amended if there's no frame, or the new blocks wouldn't be found" {

@@ -11,19 +11,19 @@
 // Archives that are joined end to end read as their logs joined. If the end of one and the start of
 // the next are lost, the id shows that what's left isn't one archive.
 //
-// The first version's frames start with "CEL1", and have no id. Only `with_block_replaced` writes
-// one. It leaves a frame's id as it was, too, since nothing checks an id against the blocks.
+// A CEL1 frame starts with "CEL1", and has no id (see formats.stet). Only `with_block_replaced`
+// writes one. It leaves a frame's id as it was, too, since nothing checks an id against the blocks.
 part orders, proofs/archives
 
 import crc
 import leb128
 import system
 import ./checksums { Checksums }
+import ./formats { cel1, cel2 }
 
 must not panic
 
-const magic = "CEL2"
-const first_magic = "CEL1"
+// What every format's frames start with.
 const magic_start = "CEL"
 
 // The offset is where a frame should have been, and the right one wasn't. No bytes are skipped if
@@ -82,7 +82,7 @@ fn put_frame(edit archive: List<u8>, id: u32?, number: u64, count: u64, block: [
     archive == old archive + frame_bytes(known, number, count, block)
   }
 
-  var frame = copy (if id is none { first_magic } else { magic }).bytes
+  var frame = copy (if id is none { cel1 } else { cel2 }).bytes
   if id is some(known) { frame.put_le32(known) }
   leb128.put(edit frame, number)
   leb128.put(edit frame, count)
@@ -154,7 +154,7 @@ spec fn frame_bytes(id: u32, number: Int, count: Int, block: [u8]) -> [u8] {
 spec fn checked_bytes(id: u32, number: Int, count: Int, block: [u8]) -> [u8] {
   require number >= 0, count >= 0
 
-  magic.bytes
+  cel2.bytes
     + four_bytes(id)
     + leb128.encoding(number)
     + leb128.encoding(count)
@@ -166,9 +166,7 @@ spec fn four_bytes(n: u32) -> [u8] {
   [u8.wrap(n), u8.wrap(n >> 8), u8.wrap(n >> 16), u8.wrap(n >> 24)]
 }
 
-pub fn begins_like_one(bytes: [u8]) -> Bool {
-  bytes.starts_with(magic) or bytes.starts_with(first_magic)
-}
+pub fn begins_like_one(bytes: [u8]) -> Bool { bytes.starts_with(cel2) or bytes.starts_with(cel1) }
 
 // The frames that are whole, in the archive's order, and what's wrong with the rest.
 pub data Scan { frames: List<Frame>, faults: List<Fault> }
@@ -367,11 +365,11 @@ fn frame_at(archive: [u8], offset: Size, shortcut: Checksums? = none) -> Frame? 
   proved require if shortcut is some(checksums) { checksums.bytes == archive }
   claim if result is some(frame) { frame.offset == offset and is_whole(archive, frame) }
 
-  var at = offset + magic.size, id: u32? = none
-  if archive[offset..].starts_with(magic) {
+  var at = offset + cel2.size, id: u32? = none
+  if archive[offset..].starts_with(cel2) {
     id = try archive.le32(at)
     at += 4
-  } else if not archive[offset..].starts_with(first_magic) {
+  } else if not archive[offset..].starts_with(cel1) {
     return none
   }
 

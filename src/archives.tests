@@ -18,23 +18,20 @@ test "a frame, worked by hand" {
   expect framed(["ab"]) == concat(["CEL2", id.le_bytes(), [1, 1, 2], "ab", checksum.le_bytes()])
 }
 
-pub fn first_version_frame(number: u8, count: u8, block: Str) -> List<u8> {
+pub fn cel1_frame(number: u8, count: u8, block: Str) -> List<u8> {
   frame = concat(["CEL1", [number, count, u8(block.size)], block])
   frame + crc.crc32(0, frame).le_bytes()
 }
 
-test "the first version's archives are read, and can be joined to new ones" {
-  first = first_version_frame(1, 2, "a") + first_version_frame(2, 2, "b")
+test "CEL1 archives are read, and can be joined to CEL2 ones" {
+  first = cel1_frame(1, 2, "a") + cel1_frame(2, 2, "b")
   expect blocks_of(concat([first, framed(["c"]), first])) == ["a", "b", "c", "a", "b"]
   expect scan(concat(["damage", first])).frames.size == 2
   expect split(first[..8]) fails :damaged(0, 8)
 }
 
-test "a loss between the first version's archives is noticed, if their lengths differ" {
-  expect split(first_version_frame(1, 41, "a") + first_version_frame(2, 2, "b")) fails :damaged(
-    12,
-    0,
-  )
+test "a loss between CEL1 archives is noticed, if their lengths differ" {
+  expect split(cel1_frame(1, 41, "a") + cel1_frame(2, 2, "b")) fails :damaged(12, 0)
 }
 
 test "blocks come back in order, even from archives that were joined" {
@@ -82,7 +79,7 @@ test "the start of one archive and the end of a shorter one aren't taken for a w
 test "nor are the start and the end of two archives of the same length" {
   (last_year, this_year) = (framed(["one", "two"]), framed(["six", "ten"]))
   expect split(concat([last_year[..18], this_year[18..]])) fails :damaged(18, 0)
-  expect split(first_version_frame(1, 2, "one") + this_year[18..]) fails :damaged(14, 0)
+  expect split(cel1_frame(1, 2, "one") + this_year[18..]) fails :damaged(14, 0)
 }
 
 test "whichever blocks are lost from joined archives, it's noticed unless they're whole archives" {
@@ -109,21 +106,21 @@ test "a flipped bit costs only the block that it's in" {
   expect found.frames.map(frame => Int(frame.number)) == [1, 2, 3].filter(n => n != at / 18 + 1)
 }
 
-test "amid damage, an archive of one block and the first version's blocks stay as they are" {
-  (marker, two) = (framed(["-"]), first_version_frame(2, 2, "b"))
-  found = scan(concat([marker, two, first_version_frame(1, 2, "a"), two, marker]))
+test "amid damage, an archive of one block and CEL1 frames stay as they are" {
+  (marker, two) = (framed(["-"]), cel1_frame(2, 2, "b"))
+  found = scan(concat([marker, two, cel1_frame(1, 2, "a"), two, marker]))
   expect found.in_log_order().map(frame => frame.block.utf8_lossy()) == ["-", "b", "a", "b", "-"]
 }
 
-type Piece = whole | false_header(is_first_version: Bool, mebibytes: u8) | noise(u8)
+type Piece = whole | false_header(is_cel1: Bool, mebibytes: u8) | noise(u8)
 type Tile = List<Piece> where 1 <= it.size <= 4
 
 fn Piece.bytes(self) -> List<u8> {
   match self {
     :whole => framed(["one"])
     :noise(byte) => [byte]
-    :false_header(is_first_version, mebibytes) => {
-      var header = concat([if is_first_version { "CEL1" } else { "CEL2 id " }, [1, 1]])
+    :false_header(is_cel1, mebibytes) => {
+      var header = concat([if is_cel1 { "CEL1" } else { "CEL2 id " }, [1, 1]])
       leb128.put(edit header, u64(16 + mebibytes % 16) << 20)
       header
     }
@@ -140,8 +137,8 @@ test "whole frames are found promptly among any mix of false ones" (tile: Tile) 
 
 type BlockCount = Int where 1 <= it <= 8
 
-// How the archive was on some night. Until an add, it may have been older or in two parts.
-type Shape = one_archive | first_version | joined_after(BlockCount)
+// How the archive was on some night. Until an add, it may have had CEL1 frames, or two parts.
+type Shape = one_archive | cel1 | joined_after(BlockCount)
 data Backup { shape: Shape, blocks: BlockCount, last_block_size: u8 }
 
 // Each block repeats its index. All but the last are the same on every night.
@@ -151,7 +148,7 @@ fn Backup.archive(self) -> List<u8> {
   match @shape {
     :joined_after(count) if count < @blocks => join(blocks[..count]) + join(blocks[count..])
     :one_archive | :joined_after(_) => join(blocks)
-    :first_version => {
+    :cel1 => {
       var archive = List<u8>()
       for index, block in blocks {
         put_frame(edit archive, none, u64(index + 1), u64(@blocks), block)

@@ -1,6 +1,6 @@
-import crc
 import random
 import ./archives
+import ./formats { cel1_pairings_first }
 import ./generated
 import ./reports
 import ./samples
@@ -29,27 +29,6 @@ test "a changed block doesn't cause a panic" (
     block[Int(position) % block.size] = byte
     unpack_and_explain(block)
   }
-}
-
-// Any change to the odds or to what's asked changes the format, and older blocks still have to be
-// read as they were written.
-
-// Packed by the first version: a heading, four weeks of the sample, and two lines in other styles.
-const four_weeks: [u8] = embed "../test/four_weeks.cel"
-
-test "an archive from the first version still unpacks" {
-  text = unpack(archives.scan(four_weeks).frames[0].block)
-  expect text.size == 314_968 and crc.crc32(0, text) == 0xec63ad70
-}
-
-// Twenty days of two meters, a timer and a habit, and then four lines with commas and dots, in each
-// format. The older was packed before a comma could start a fraction.
-const pairings_first: [u8] = embed "../test/pairings_first.cel"
-const soonest_first: [u8] = embed "../test/soonest_first.cel"
-
-test "an archive in either format still unpacks" {
-  text = unpack(archives.scan(each(pairings_first, soonest_first)).frames[0].block)
-  expect text.size == 1_762_130 and crc.crc32(0, text) == 0x7de404d4
 }
 
 test "the checks on a packed block refuse other text, other events and other rules" {
@@ -376,7 +355,7 @@ test "a forged block that holds far more than a block's text is refused" {
 }
 
 test "a forged block with rules doesn't cause a panic" (position: u16, byte: u8) {
-  var block = copy archives.scan(four_weeks).frames[0].block
+  var block = copy archives.scan(cel1_pairings_first).frames[0].block
   block[Int(position) % block.size] = byte
   unpack_and_explain(block)
 }

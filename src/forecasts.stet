@@ -3,7 +3,8 @@
 // They're asked about in the order that they close: "is it this one?". A yes is followed by where
 // in its window the event came. Each answer has odds of its own for the rule's situation, so a no
 // for something that isn't due yet costs next to nothing.
-import ./logs { Event, Format, Kind, Ticks }
+import ./formats { BlockFormat }
+import ./logs { Event, Kind, Ticks }
 import ./odds { Odds }
 import ./outlooks { Outlook }
 import ./queues { Expectation }
@@ -34,7 +35,7 @@ type RuleState {
 
 pub type Forecast {
   pub readonly outlook: Outlook,
-  format: Format,
+  format: BlockFormat,
   states: List<RuleState>,
   newest_rule_by_effect: List<Size>,
 }
@@ -62,7 +63,7 @@ pub fn Forecast.new(
   rules: [Rule],
   kind_count: Size,
   day: logs.TicksPerDay,
-  format: Format,
+  format: BlockFormat,
 ) -> Forecast {
   proved require every rule in rules { rule.fits(kind_count, day) }
   claim never panics
@@ -132,7 +133,7 @@ pub fn Forecast.name<C: Coder>(edit self, edit coder: C, past: Surprises, event:
 inline fn Forecast.is_habit_next(self, pairings: Size, habits: Size) -> Bool {
   pairing = @outlook.queue.pending.get(pairings) else return true
   habit = @outlook.agenda.pending.get(habits) else return false
-  @format is :soonest_first and habit.closes <= pairing.closes
+  @format.mixes_in_habits and habit.closes <= pairing.closes
 }
 
 spec fn allows(expectation: Expectation, kind: Kind, time: Int) -> Bool {
@@ -176,7 +177,7 @@ inline fn Forecast.ask<C: Coder>(
   edit state = @states[expectation.rule]
   edit broad = state.is_next_broadly[wait]
   is_met = expectation.is_met_by(event) & (event.time >= now)
-  is_next = if @format is :soonest_first and past.is_far_off(expectation.opens) {
+  is_next = if @format.discounts_far_off and past.is_far_off(expectation.opens) {
     coder.answer(far_off_chance, is_met)
   } else {
     state.is_next[situation][wait].code_backed(edit broad, edit coder, is_met)

@@ -1,6 +1,7 @@
 // Turns the text of a log into numbered events, and back into the same bytes.
 part proofs/logs
 
+import ./formats { BlockFormat }
 import ./stamps { Stamp, Style }
 
 // A time or a delay, in units of the log's tick.
@@ -29,17 +30,13 @@ pub fn Tick.latest_time(self) -> Ticks { stamps.max_millis / @millis }
 // What it takes, beside an event, to write its time as the log had it.
 pub data Spelling { style: u32, nanos_past_tick: Size }
 
-// How a block's events are named. Older blocks ask about every pairing before any habit, and take
-// no account of a device's pace. They're read, but not written.
-pub type Format = pairings_first | soonest_first
-
 // All of a log but its events.
 pub data Wording {
   tick: Tick,
   kinds: List<List<u8>>,      // The commonest is first.
   styles: List<Style?>,       // None is for a line with no time.
   spellings: List<Spelling>,  // There's one for each event.
-  format: Format = :soonest_first,
+  format: BlockFormat = :soonest_first,
 }
 
 pub data Log { wording: Wording, events: List<Event> }

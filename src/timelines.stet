@@ -1,13 +1,14 @@
 // Stores a log's rules, and then names each of its events as expected or as a surprise.
 import ./forecasts { Forecast }
-import ./logs { Event, Format, Tick, Ticks }
+import ./formats { BlockFormat }
+import ./logs { Event, Tick, Ticks }
 import ./outlooks
 import ./range_coder { Coder, Damaged, Decoder, Encoder }
 import ./rules { Rule }
 import ./surprises { Surprises }
 
 // What the encoder and the decoder both know before the first event.
-pub data Household { tick: Tick, device_by_kind: List<u32>, format: Format = :soonest_first }
+pub data Household { tick: Tick, device_by_kind: List<u32>, format: BlockFormat = :soonest_first }
 
 pub fn Household.of(wording: logs.Wording) -> Household {
   require wording.kinds.size < 1 << 32

@@ -154,7 +154,7 @@ data SmallRule { cause: SmallKind?, effect: SmallKind, earliest: u8, spread: u8 
 test "events read back the same under any rules, right or wrong" (
   small_rules: List<SmallRule>,
   steps: List<(i8, Bool, SmallKind)>,
-  format: Format,
+  format: BlockFormat,
 ) {
   known = small_rules.first_items(rules.max_rules).map(rule => Rule {
     trigger: if rule.cause is some(cause) { :after(cause) } else { :daily },

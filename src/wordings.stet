@@ -1,6 +1,7 @@
 // Stores a log's Wording: its format and tick, the text of each kind, a sample of each style of
 // time, and then each line's spelling.
-import ./logs { Format, Spelling, Tick, Wording }
+import ./formats { BlockFormat }
+import ./logs { Spelling, Tick, Wording }
 import ./odds { Numbers, Odds }
 import ./range_coder { Coder, Damaged, Decoder, Encoder }
 import ./stamps { Stamp, Style }
@@ -26,7 +27,7 @@ pub fn encode(wording: Wording) -> List<u8> {
 fn write(edit encoder: Encoder, wording: Wording) {
   var model = Model {}
 
-  // These share a number, since the oldest blocks start with just their tick.
+  // These share a number, since pairings_first blocks start with just their tick.
   _ = model.counts.code(edit encoder, Int(wording.format) * Tick.all.size + Int(wording.tick))
   _ = model.counts.code(edit encoder, wording.kinds.size)
   for kind in wording.kinds { _ = model.code_text(edit encoder, kind) }
@@ -67,8 +68,8 @@ pub fn decode(input: [u8], max_lines: Size) -> Wording fails Damaged {
   }
 
   var decoder = Decoder(input), model = Model {}
-  number = model.counts.code_below(edit decoder, Format.all.size * Tick.all.size, 0)
-  (format, tick) = (Format.all[number / Tick.all.size], Tick.all[number % Tick.all.size])
+  number = model.counts.code_below(edit decoder, BlockFormat.all.size * Tick.all.size, 0)
+  (format, tick) = (BlockFormat.all[number / Tick.all.size], Tick.all[number % Tick.all.size])
 
   var kinds = List<List<u8>>()
   for _ in 0..model.counts.code_below(edit decoder, max_lines + 1, 0) {

@@ -1,6 +1,10 @@
 import ./generated
 
-test "a wording reads back the same" (lines: List<generated.Line>, tick: Tick?, format: Format) {
+test "a wording reads back the same" (
+  lines: List<generated.Line>,
+  tick: Tick?,
+  format: BlockFormat,
+) {
   wording = Wording { ..logs.parse(generated.log_text(lines), tick).wording, format }
   expect decode(encode(wording), wording.spellings.size) == wording
 }

@@ -66,9 +66,9 @@ test "add makes no archive, and needs its log" with scenarios {
 
 test "a log that begins like an archive is refused before anything else" with scenarios {
   with_tool(() => {
-    write_file("first.cel", "CEL1")
+    write_file("cel1.cel", "CEL1")
     before = all_files()
-    operands = "{each("log.cel", "first.cel")} {each("log.cel", "log", "missing")}"
+    operands = "{each("log.cel", "cel1.cel")} {each("log.cel", "log", "missing")}"
     expect run_command("add {operands}{each("", " --all", " --salvage")}")
       == failure(2, "that log begins like an archive, so it isn't added")
     expect all_files() == before

@@ -96,10 +96,10 @@ test "add --salvage reports damage when nothing is new, or the log is too early"
 
 test "add --salvage refuses if its block would be taken for a copy of another" with scenarios {
   with_damage(() => {
-    older = archive_after([:flipped, :whole])
-    write_file("bad.cel", older)
+    backup = archive_after([:flipped, :whole])
+    write_file("bad.cel", backup)
     expect run_command("add - bad.cel --salvage", input: morning).exit_code == 0
-    write_file("bad.cel", bytes_of("bad.cel") + older)
+    write_file("bad.cel", bytes_of("bad.cel") + backup)
     before = all_files()
     expect run_command("add - bad.cel --salvage", input: morning) == CommandResult {
       exit_code: 1,

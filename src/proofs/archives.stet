@@ -89,7 +89,7 @@ proof fn frame_reads_back(
   leb128.reads_back(archive[offset + 8..], u64(number))
   leb128.reads_back(archive[at_count..], u64(count))
   leb128.reads_back(archive[at_size..], u64(block.size))
-  prove archive[offset..].starts_with(magic) and archive.le32(offset + 4) == id
+  prove archive[offset..].starts_with(cel2) and archive.le32(offset + 4) == id
   prove archive[at_block..at_block + block.size] == block
   prove archive[offset..at_block + block.size] == checked_bytes(id, number, count, block)
   prove archive.le32(at_block + block.size)
