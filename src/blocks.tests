@@ -301,8 +301,8 @@ test "a log learns the same rules with commas as with dots, and packs as small" 
   for day in 0..7 {
     fraction = rng.below(1_000_000_000).zero_pad(9)
     for line in samples.day_of_log(day).utf8_lossy().lines() {
-      gap = if has_tabs { "\t" } else { " " }
-      dotted.add("{line[..19]}.{fraction[..places]}{zone.text}{gap}{line[20..]}\n")
+      separator = if has_tabs { "\t" } else { " " }
+      dotted.add("{line[..19]}.{fraction[..places]}{zone.text}{separator}{line[20..]}\n")
     }
   }
 

@@ -176,7 +176,7 @@ inline fn Forecast.ask<C: Coder>(
   wait = wait_class(expectation, now, deadline)
   edit state = @states[expectation.rule]
   edit broad = state.is_next_broadly[wait]
-  is_met = expectation.is_met_by(event) & (event.time >= now)
+  is_met = expectation.is_met_by(event) and event.time >= now
   is_next = if @format.discounts_far_off and past.is_far_off(expectation.opens) {
     coder.answer(far_off_chance, is_met)
   } else {

@@ -96,5 +96,5 @@ pub fn Queue.settle(edit self, event: Event) {
 pub fn is_ended(expectation: Expectation, event: Event) -> Bool {
   claim result == (expectation.effect == event.kind or expectation.closes < event.time)
 
-  (expectation.effect == event.kind) | (expectation.closes < event.time)
+  expectation.effect == event.kind or expectation.closes < event.time
 }

@@ -7,6 +7,11 @@ import ./range_coder { Coder, Damaged }
 const rows = 256
 const pair_row_bits = 10
 
+// Pairs of kinds share rows by Fibonacci hashing: the row is the top bits of the pair's product
+// with this prime, which is near 2^32 over the golden ratio. Changing it would change the block
+// format.
+const golden_multiplier: u32 = 0x9e37_79b1
+
 // A gap is coded as its width in bits, then its next bits, which have odds too, and then the rest.
 const width_depth = 6
 const max_gap_width = 49
@@ -119,7 +124,7 @@ pub inline fn Surprises.is_far_off(self, time: Int) -> Bool {
 // Whether an event of this kind would set its device to the value that it already has, when that
 // device doesn't tend to repeat it.
 pub inline fn Surprises.is_redundant(self, kind: Kind) -> Bool {
-  (@devices[@kinds[kind].device].current == kind) & (@kinds[kind].successor != kind)
+  @devices[@kinds[kind].device].current == kind and @kinds[kind].successor != kind
 }
 
 // Returns the event's kind and time, which is likely to be no later than the deadline. A decoder's
@@ -194,7 +199,7 @@ fn Surprises.code_gap<C: Coder>(
   if @goes_back.code(edit coder, gap < 0) { return -@gap_back.code(edit coder, gap.abs()) }
 
   last_row = row_of(@last.kind)
-  pair_row = (u32(last_row * rows + row_of(kind)) *% 0x9e37_79b1) >> (32 - pair_row_bits)
+  pair_row = (u32(last_row * rows + row_of(kind)) *% golden_multiplier) >> (32 - pair_row_bits)
   true_width = u64(gap).bit_width()
   likely_width = u64(likely_limit).bit_width()
   var width = 0, node = 1
