@@ -12,7 +12,6 @@ proof fn log_after_repacking(before: [Frame], after: [Frame], new_end: [List<u8>
   claim log_of(before) == log_before(before, kept) + text_of(before[kept].block)
   claim log_of(after) == log_before(before, kept) + new_end.flat_map(block => text_of(block))
 
-  prove every count in 0..=kept { log_before(after, count) == log_before(before, count) }
   prove every count in 0..=new_end.size {
     log_before(after, kept + count)
       == log_before(before, kept) + new_end[..count].flat_map(block => text_of(block))
